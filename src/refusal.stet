@@ -1,0 +1,6 @@
+// Why a request was refused. A refused request changes nothing.
+pub table Refusal | explanation: Str {
+  unknown_command | "that isn't a command"
+  bad_arguments   | "an argument is missing, unknown, repeated or out of range"
+  no_such_lane    | "there's no lane with that number"
+}
