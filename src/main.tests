@@ -1,10 +1,15 @@
 // These tests run the real main on a simulated network and clock, so a wait takes no time and a
 // race can be repeated.
-import server/scenarios { checkpoint, send_sigterm, write_bytes }
+import tasks
+import server/scenarios { checkpoint, send_sigterm, wait, write_bytes }
 
 with scenarios
 
 fn with_server(scenario: fn()) { scenarios.run(main, settings: ["--port", "8090"], scenario) }
+
+fn with_manual_clock(scenario: fn()) {
+  scenarios.run(main, settings: ["--port", "8090", "--clock", "manual"], scenario)
+}
 
 // Sends text on the named connection, which stays open, and returns what arrives within a second.
 fn send(connection: Str, text: Str) -> Text {
@@ -44,5 +49,23 @@ test "a shutdown doesn't wait for an idle client" {
     send_sigterm()
     expect since.exit_codes() == [0]
     expect checkpoint().at - since.at < 1000
+  })
+}
+
+test "on the real clock the panels move by themselves, and STEP is refused" {
+  with_server(() => {
+    expect send("a", "EVACUATE\n") == "OK\n"
+    expect send("a", "STATUS 4\n").contains("panels=opening")
+    wait(400ms)
+    expect send("a", "STATUS 4\n").words().has("panels=open")
+    expect send("a", "STEP 20\n").starts_with("ERR real_clock ")
+  })
+}
+
+test "a manual clock moves only by STEP, and steps that are taken at once add up" {
+  with_manual_clock(() => {
+    wait(5s)
+    _ = simulate(only: [], () => tasks.map_index(3, i => send("client-{i}", "STEP 2500\n")))
+    expect send("a", "STEP 20\n") == "OK time=7520\n"
   })
 }

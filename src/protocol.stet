@@ -1,10 +1,13 @@
 // Parses a line into a request.
 import ./gate { Mode }
 import ./refusal { Refusal }
+import ./ticks { ms_per_tick }
+
+const max_duration_ms = 3_600_000
 
 pub type Query = status(lane: Int)
-pub type Command = set_mode(lane: Int, mode: Mode)
-pub type Request = query(Query) | command(Command)
+pub type Command = set_mode(lane: Int, mode: Mode) | evacuate | all_clear
+pub type Request = query(Query) | command(Command) | step(ticks: Size)
 
 pub fn parse(line: [u8]) -> Request fails Refusal {
   text = line.utf8() else fail Refusal.unknown_command
@@ -14,7 +17,7 @@ pub fn parse(line: [u8]) -> Request fails Refusal {
     else fail Refusal.bad_arguments
 }
 
-type Verb = status | mode
+type Verb = status | mode | evacuate | allclear | step
 
 fn parse_arguments(verb: Verb, arguments: [Str]) -> Request? {
   match (verb, arguments) {
@@ -22,8 +25,17 @@ fn parse_arguments(verb: Verb, arguments: [Str]) -> Request? {
     (:mode, [lane, word]) => {
       :command(:set_mode(try number(lane), try Mode.all.first_where(mode => mode.word == word)))
     }
+    (:evacuate, []) => :command(:evacuate)
+    (:allclear, []) => :command(:all_clear)
+    (:step, [ms]) => :step(try duration_in_ticks(ms))
     else => none
   }
 }
 
 fn number(word: Str) -> Int? { Int.of(try word.parse_digits(10)) }
+
+// Reads a number of milliseconds, which has to be a whole number of ticks.
+fn duration_in_ticks(word: Str) -> Size? {
+  ms = try number(word)
+  if 0 < ms <= max_duration_ms and ms % ms_per_tick == 0 { ms / ms_per_tick } else { none }
+}

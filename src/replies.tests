@@ -1,0 +1,66 @@
+// These tests drive a venue through the protocol's lines, with no network or clock.
+
+// Carries out lines that are separated by "; ", and returns the last reply. The others must be OK.
+fn Venue.send(edit self, lines: Str) -> Text {
+  var reply = "OK"
+  for line in lines.split_text("; ") {
+    expect reply.starts_with("OK")
+    reply = @respond(line) catch reason { "ERR {reason.name}" }
+  }
+
+  reply
+}
+
+fn Venue.respond(edit self, line: Str) -> Text {
+  match protocol.parse(line) {
+    :query(query) => answer(self, query)
+    :command(command) => run(edit self, command)
+    :step(count) => {
+      for _ in 0..count { @tick() }
+      "OK"
+    }
+  }
+}
+
+// Returns one field of a lane's status.
+fn Venue.status(self, name: Str, lane: Int = 1) -> Text {
+  line = answer(self, :status(lane))
+  word = line.words().first_where(word => word.starts_with("{name}=")) else panic("no such field")
+  word.trim_prefix("{name}=")
+}
+
+test "bad arguments are refused" {
+  var venue = Venue(2)
+  expect venue.send(each("STATUS 0", "STATUS 3", "MODE 3 in")) == "ERR no_such_lane"
+  for line in [
+    "STATUS",
+    "STATUS -1",
+    "STATUS 99999999999999999999",
+    "MODE 1",
+    "EVACUATE 1",
+    "STEP 0",
+    "STEP 30",
+    "STEP 3600020",
+  ] {
+    expect venue.send(line) == "ERR bad_arguments"
+  }
+}
+
+// ## Evacuation
+
+test "an evacuation opens every lane until the all-clear, whatever its mode" {
+  var venue = Venue(4)
+  _ = venue.send("MODE 2 out; MODE 3 both; MODE 4 closed")
+  for (lines, phase) in [
+    ("EVACUATE; STEP 380", "opening"),
+    ("EVACUATE; STEP 20", "open"),
+    ("MODE 1 closed; STEP 60000", "open"),
+    ("ALLCLEAR; STEP 380", "closing"),
+    ("STEP 20", "closed"),
+  ] {
+    expect venue.send(lines) == "OK"
+    for lane in 1..=4 { expect venue.status("panels", lane) == phase }
+  }
+
+  expect venue.status("mode", 2) == "out"
+}
