@@ -1,5 +1,6 @@
 // The controller of one lane.
-import ./panels { Panels }
+import ./events { Event }
+import ./panels { Motion, Panels }
 
 // The directions in which a lane may be used.
 pub table Mode | word: Str | allows_entry: Bool | allows_exit: Bool {
@@ -15,6 +16,18 @@ pub fn Gate.new() -> Gate { Gate {} }
 
 pub fn Gate.set_mode(edit self, mode: Mode) { @mode = mode }
 
-pub fn Gate.tick(edit self, is_evacuating: Bool) {
-  @panels.swing(if is_evacuating { :open } else { :close })
+// Runs the gate for one tick, and adds what happened to `events`.
+pub fn Gate.tick(edit self, is_evacuating: Bool, edit events: List<Event>) {
+  @move_panels(if is_evacuating { :open } else { :close }, edit events)
+}
+
+fn Gate.move_panels(edit self, motion: Motion, edit events: List<Event>) {
+  before = @panels.phase()
+  @panels.swing(motion)
+  if @panels.phase() == before { return }
+  match @panels.phase() {
+    :open => events.push(:opened)
+    :closed => events.push(:closed)
+    :opening | :closing => {}
+  }
 }

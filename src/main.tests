@@ -69,3 +69,32 @@ test "a manual clock moves only by STEP, and steps that are taken at once add up
     expect send("a", "STEP 20\n") == "OK time=7520\n"
   })
 }
+
+// ## Watching
+
+test "a watcher is sent what others cause, however long it has been silent" {
+  with_manual_clock(() => {
+    expect send("watcher", "WATCH\n") == "OK next=1\n"
+    wait(2h)
+    expect send("a", "MODE 3 both\n") == "OK\n"
+    expect send("watcher", "") == "EVENT 1 time=0 lane=3 mode to=both\n"
+    expect send("watcher", "EVACUATE\n") == "EVENT 2 time=0 lane=all evacuation\nOK\n"
+  })
+}
+
+test "a watcher can start from an earlier event, but not from a later one" {
+  with_manual_clock(() => {
+    _ = send("a", "EVACUATE\nSTEP 1000\n")
+    expect send("b", "WATCH {each(0, 7)}\n").starts_with("ERR no_such_event ")
+    expect send("b", "WATCH 4\n")
+      == "EVENT 4 time=400 lane=3 opened\nEVENT 5 time=400 lane=4 opened\nOK next=4\n"
+  })
+}
+
+test "a long history arrives whole and in order" {
+  with_manual_clock(() => {
+    _ = send("a", "MODE 1 in\n".repeat(1001))
+    expected = List.filled_by(1001, i => "EVENT {i + 1} time=0 lane=1 mode to=in\n").join("")
+    expect send("b", "WATCH 1\n") == "{expected}OK next=1\n"
+  })
+}

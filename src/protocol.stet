@@ -7,7 +7,7 @@ const max_duration_ms = 3_600_000
 
 pub type Query = status(lane: Int)
 pub type Command = set_mode(lane: Int, mode: Mode) | evacuate | all_clear
-pub type Request = query(Query) | command(Command) | step(ticks: Size)
+pub type Request = query(Query) | command(Command) | step(ticks: Size) | watch(from: Int?)
 
 pub fn parse(line: [u8]) -> Request fails Refusal {
   text = line.utf8() else fail Refusal.unknown_command
@@ -17,7 +17,7 @@ pub fn parse(line: [u8]) -> Request fails Refusal {
     else fail Refusal.bad_arguments
 }
 
-type Verb = status | mode | evacuate | allclear | step
+type Verb = status | mode | evacuate | allclear | step | watch
 
 fn parse_arguments(verb: Verb, arguments: [Str]) -> Request? {
   match (verb, arguments) {
@@ -28,6 +28,8 @@ fn parse_arguments(verb: Verb, arguments: [Str]) -> Request? {
     (:evacuate, []) => :command(:evacuate)
     (:allclear, []) => :command(:all_clear)
     (:step, [ms]) => :step(try duration_in_ticks(ms))
+    (:watch, []) => :watch(none)
+    (:watch, [from]) => :watch(try number(from))
     else => none
   }
 }

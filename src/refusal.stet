@@ -3,5 +3,6 @@ pub table Refusal | explanation: Str {
   unknown_command | "that isn't a command"
   bad_arguments   | "an argument is missing, unknown, repeated or out of range"
   no_such_lane    | "there's no lane with that number"
+  no_such_event   | "there's no event with that number"
   real_clock      | "STEP needs a server that was started with --clock manual"
 }

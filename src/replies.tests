@@ -15,6 +15,7 @@ fn Venue.respond(edit self, line: Str) -> Text {
   match protocol.parse(line) {
     :query(query) => answer(self, query)
     :command(command) => run(edit self, command)
+    :watch(_) => panic("only a connection can watch")
     :step(count) => {
       for _ in 0..count { @tick() }
       "OK"

@@ -1,8 +1,7 @@
 // Moves the simulation on, in step with the real clock or when a caller asks.
-import shared_state
 import tasks
 import ./ticks { ms_per_tick }
-import ./venue { Shared }
+import ./venue
 
 // Other connections get a turn between batches, so that a long step can't hold up an evacuation.
 const batch_ticks = 50
@@ -12,8 +11,8 @@ pub type ClockKind = real | manual
 // Runs up to one batch of the ticks that are due, and returns how many it ran.
 pub fn run_batch(due: Int) -> Int {
   count = min(due, batch_ticks)
-  shared_state.change(Shared, (venue, _) => {
-    for _ in 0..count { venue.tick() }
+  venue.change(state => {
+    for _ in 0..count { state.tick() }
   })
 
   count

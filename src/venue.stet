@@ -1,20 +1,32 @@
 // The row of lanes, which is the state that all connections share. Nothing here waits.
-import shared_state { SharedState }
+import shared_state { SharedState, Visitor }
+import tasks
+import ./events { Event }
 import ./gate { Gate, Mode }
+import ./journal { Entry, Journal }
 import ./panels { swing_ticks }
 import ./refusal { Refusal }
 import ./ticks { ms_per_tick }
 
 pub type LaneCount = Int where 1 <= it <= 100
 
+pub const event_added = tasks.Notify.new()
+
 pub shared port Shared = SharedState<Venue>
 
 pub data Lane { gate: Gate = Gate() }
+
+fn Lane.tick(edit self, is_evacuating: Bool) -> List<Event> {
+  var events = List<Event>()
+  @gate.tick(is_evacuating, edit events)
+  events
+}
 
 pub type Venue {
   lanes: List<Lane>,
   now: Size = 0,  // in ticks since the start
   evacuating_since: Size? = none,
+  pub readonly journal: Journal = Journal(),
 }
   // **Evacuation.** Whatever else is ordered, every lane is fully open one swing after the order,
   // and stays so while it stands.
@@ -26,7 +38,25 @@ pub fn Venue.new(lane_count: LaneCount) -> Venue {
   Venue { lanes: List.filled(lane_count, Lane {}) }
 }
 
-pub fn share(lane_count: LaneCount) -> SharedState<Venue> { shared_state.new(Venue(lane_count)) }
+fn Venue.visit_tables(edit self, edit visitor: Visitor) { @journal.visit_tables(edit visitor) }
+
+pub fn share(lane_count: LaneCount) -> SharedState<Venue> {
+  shared_state.new(Venue(lane_count), Venue.visit_tables)
+}
+
+// Changes the shared venue, and wakes the watchers if there's something to tell them.
+pub fn change<R: Owned, E>(make_change: pure fn(edit Venue) -> R fails E) -> R {
+  shared_state.change(Shared, (venue, tx) => {
+    before = venue.journal.next_number()
+    outcome = make_change(edit venue)
+    if venue.journal.next_number() > before { tx.wake_all(event_added) }
+    outcome
+  })
+}
+
+fn Venue.report(edit self, lane: Int?, event: Event) {
+  @journal.add(Entry { time_ms: @time_ms(), lane, event })
+}
 
 // Callers number the lanes from 1.
 fn Venue.index_of(self, number: Int) -> Size {
@@ -41,6 +71,7 @@ pub fn Venue.lane(self, number: Int) -> read Lane { @lanes[@index_of(number)] }
 pub fn Venue.set_mode(edit self, number: Int, mode: Mode) {
   index = @index_of(number)
   @lanes[index].gate.set_mode(mode)
+  @report(number, :mode_set(mode))
 }
 
 // ## Evacuation
@@ -53,9 +84,14 @@ pub fn Venue.evacuate(edit self) {
 
   if @is_evacuating() { return }
   @evacuating_since = @now
+  @report(none, :evacuation)
 }
 
-pub fn Venue.give_all_clear(edit self) { @evacuating_since = none }
+pub fn Venue.give_all_clear(edit self) {
+  if not @is_evacuating() { return }
+  @evacuating_since = none
+  @report(none, :all_clear)
+}
 
 // ## Time
 
@@ -65,6 +101,11 @@ pub fn Venue.tick(edit self) {
   claim @now == old @now + 1
 
   is_evacuating = @is_evacuating()
-  for edit lane in @lanes { lane.gate.tick(is_evacuating) }
+  var reports = List<(Int, Event)>()
+  for index in 0..@lanes.size {
+    for event in @lanes[index].tick(is_evacuating) { reports.push((index + 1, event)) }
+  }
+
   @now += 1
+  for (number, event) in reports { @report(number, event) }
 }
