@@ -70,6 +70,13 @@ test "a manual clock moves only by STEP, and steps that are taken at once add up
   })
 }
 
+test "callers who grant at once each get a grant of their own" {
+  with_server(() => {
+    answers = simulate(only: [], () => tasks.map_index(3, i => send("client-{i}", "GRANT 1\n")))
+    expect answers.sorted() == ["OK grant=1\n", "OK grant=2\n", "OK grant=3\n"]
+  })
+}
+
 // ## Watching
 
 test "a watcher is sent what others cause, however long it has been silent" {

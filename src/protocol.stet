@@ -6,7 +6,7 @@ import ./ticks { ms_per_tick }
 const max_duration_ms = 3_600_000
 
 pub type Query = status(lane: Int)
-pub type Command = set_mode(lane: Int, mode: Mode) | evacuate | all_clear
+pub type Command = grant(lane: Int) | set_mode(lane: Int, mode: Mode) | evacuate | all_clear
 pub type Request = query(Query) | command(Command) | step(ticks: Size) | watch(from: Int?)
 
 pub fn parse(line: [u8]) -> Request fails Refusal {
@@ -17,11 +17,12 @@ pub fn parse(line: [u8]) -> Request fails Refusal {
     else fail Refusal.bad_arguments
 }
 
-type Verb = status | mode | evacuate | allclear | step | watch
+type Verb = status | grant | mode | evacuate | allclear | step | watch
 
 fn parse_arguments(verb: Verb, arguments: [Str]) -> Request? {
   match (verb, arguments) {
     (:status, [lane]) => :query(:status(try number(lane)))
+    (:grant, [lane]) => :command(:grant(try number(lane)))
     (:mode, [lane, word]) => {
       :command(:set_mode(try number(lane), try Mode.all.first_where(mode => mode.word == word)))
     }

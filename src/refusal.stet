@@ -4,5 +4,8 @@ pub table Refusal | explanation: Str {
   bad_arguments   | "an argument is missing, unknown, repeated or out of range"
   no_such_lane    | "there's no lane with that number"
   no_such_event   | "there's no event with that number"
+  no_entry        | "the lane isn't set for entry"
+  evacuating      | "nobody may enter during an evacuation"
+  too_many_grants | "the lane has too many pending grants"
   real_clock      | "STEP needs a server that was started with --clock manual"
 }

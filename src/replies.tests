@@ -23,6 +23,15 @@ fn Venue.respond(edit self, line: Str) -> Text {
   }
 }
 
+// Like `send`, but returns the events that the lines caused.
+fn Venue.play(edit self, lines: Str) -> Text {
+  start = @journal.next_number()
+  expect @send(lines).starts_with("OK")
+  page = @journal.page_from(start)
+  expect page.next_number == @journal.next_number()
+  page.text.lines().map(line => line.words().list()[4..].join(" ")).join(", ")
+}
+
 // Returns one field of a lane's status.
 fn Venue.status(self, name: Str, lane: Int = 1) -> Text {
   line = answer(self, :status(lane))
@@ -47,7 +56,37 @@ test "bad arguments are refused" {
   }
 }
 
+// ## Grants
+
+test "a grant opens its own lane, and is reported if nobody comes in ten seconds" {
+  var venue = Venue(2)
+  expect venue.play("GRANT 1; STEP 5000; GRANT 1; STEP 4980")
+    == "granted grant=1, opened, granted grant=2"
+  expect venue.status("panels", 2) == "closed"
+  expect venue.play("STEP 20") == "unused grant=1"
+  expect venue.play("STEP 4980") == ""
+  expect venue.play("STEP 400") == "unused grant=2, closed"
+}
+
+test "a lane that isn't set for entry takes no grant, and lets those that it has lapse" {
+  var venue = Venue(1)
+  expect venue.send("GRANT 1; MODE 1 {each("out", "closed")}; GRANT 1") == "ERR no_entry"
+  expect venue.play("STEP 10000") == "unused grant=1"
+}
+
+test "a lane holds a thousand grants" {
+  var venue = Venue(1)
+  for number in 1..=1000 { expect venue.send("GRANT 1") == "OK grant={number}" }
+  expect venue.send("GRANT 1") == "ERR too_many_grants"
+}
+
 // ## Evacuation
+
+test "no entry is granted during an evacuation" {
+  var venue = Venue(1)
+  expect venue.send("EVACUATE; GRANT 1") == "ERR evacuating"
+  expect venue.send("ALLCLEAR; GRANT 1") == "OK grant=1"
+}
 
 test "an evacuation opens every lane until the all-clear, whatever its mode" {
   var venue = Venue(4)

@@ -74,6 +74,15 @@ pub fn Venue.set_mode(edit self, number: Int, mode: Mode) {
   @report(number, :mode_set(mode))
 }
 
+// Returns the new grant's number.
+pub fn Venue.grant(edit self, number: Int) -> Size {
+  index = @index_of(number)
+  is_evacuating = @is_evacuating()
+  grant = @lanes[index].gate.grant(is_evacuating)
+  @report(number, :granted(grant))
+  grant
+}
+
 // ## Evacuation
 
 pub fn Venue.is_evacuating(self) -> Bool { @evacuating_since is not none }

@@ -1,0 +1,54 @@
+// One lane's grants. They're numbered from 1, and settled in that order: each is either spent on a
+// passage or lapses unused.
+import ./refusal { Refusal }
+import ./ticks { ticks_per_second }
+
+const max_pending = 1000
+
+// A grant lapses when the lane has stood empty for this long, in total, since it was issued.
+const lifetime_ticks = 10 * ticks_per_second
+
+pub type Grants {
+  pub readonly issued: Size = 0,
+  pub readonly spent: Size = 0,
+  pub readonly lapsed: Size = 0,
+  pub readonly held: Size = 0,  // how many are set aside for people who are on their way through
+  idle_ticks: Size = 0,         // how long the lane has stood empty
+  deadlines: List<Size> = [],   // the `idle_ticks` at which each pending grant lapses, oldest first
+}
+  // No grant is made up or lost.
+  claim @issued == @spent + @lapsed + @deadlines.size
+  claim @held <= @deadlines.size
+
+pub fn Grants.new() -> Grants { Grants {} }
+
+pub fn Grants.pending(self) -> Size { @deadlines.size }
+
+pub fn Grants.available(self) -> Size { @deadlines.size - @held }
+
+// Returns the new grant's number.
+pub fn Grants.issue(edit self) -> Size {
+  claim succeeds == (old @pending() < max_pending)
+  claim if succeeds {
+    result == old @issued + 1 and @available() == old @available() + 1
+  }
+
+  if @pending() >= max_pending { fail Refusal.too_many_grants }
+  @deadlines.push(@idle_ticks + lifetime_ticks)
+  @issued += 1
+  @issued
+}
+
+// Counts a tick in which the lane stood empty, and returns the numbers of the grants that lapsed.
+pub fn Grants.idle(edit self) -> List<Int> {
+  // Only pending grants lapse, and each one that does is returned.
+  claim @lapsed == old @lapsed + result.size
+  claim every i, number in result { number == old @spent + old @lapsed + i + 1 }
+
+  @idle_ticks += 1
+  count = @deadlines[..@available()].count(deadline => deadline <= @idle_ticks)
+  numbers = List.filled_by(count, i => @spent + @lapsed + i + 1)
+  @deadlines.remove_range(0, count)
+  @lapsed += count
+  numbers
+}
