@@ -1,0 +1,53 @@
+// A lane's row of light beams. They're numbered from the outside, and the panels are in the middle:
+//
+//     outside   0 1 2 3 4 5 6 7 [8 9 | 10 11] 12 13 14 15 16 17 18 19   inside
+//
+// The beams in brackets are beside the panels, and cover the space that those swing through.
+
+pub const beam_count = 20
+
+// How many beams lie between either end and the first beam that's beside the panels.
+pub const approach_beams = 8
+
+pub type Beam = Int where 0 <= it < beam_count
+
+// One flag for each beam.
+pub type Beams = [Bool; beam_count]
+
+pub type Side = outside | inside
+
+// A run of neighboring beams that are all blocked.
+pub data Shadow { first: Beam, last: Beam } where first <= last
+
+pub fn Shadow.width(self) -> Size { @last - @first + 1 }
+
+pub fn Shadow.nearer_end(self) -> Side {
+  if @first + @last < beam_count { :outside } else { :inside }
+}
+
+// Renumbers a beam as it's met by someone who comes from `side`.
+pub fn counted_from(side: Side, beam: Beam) -> Beam {
+  match side {
+    :outside => beam
+    :inside => beam_count - 1 - beam
+  }
+}
+
+pub fn any_beside_panels(flags: Beams) -> Bool {
+  claim result == (flags[8] or flags[9] or flags[10] or flags[11])
+
+  flags[approach_beams..beam_count - approach_beams].has(true)
+}
+
+pub fn shadows(blocked: Beams) -> List<Shadow> {
+  var found = List<Shadow>(), first = 0
+  for beam in 0..beam_count {
+    if not blocked[beam] {
+      first = beam + 1
+    } else if beam == beam_count - 1 or not blocked[beam + 1] {
+      found.push(Shadow { first, last: beam })
+    }
+  }
+
+  found
+}

@@ -1,0 +1,66 @@
+// Works out what is moving through a lane from the order in which its beams break and clear.
+import ./beams { Beam, Shadow, Side, approach_beams }
+
+// What the gate decided as a figure reached the panels.
+pub data Crossing { people: Size, permitted: Size } where permitted <= people
+
+// Something that has been followed since it first cast a shadow.
+pub data Figure {
+  from: Side,
+  shadow: Shadow,
+  widest: Size,  // the most beams that it has blocked at once
+  crossing: Crossing? = none,
+}
+
+// A case blocks two beams, a person four, and two people who are pressed together eight.
+table people_in(width: Size) -> Size {
+  0..=3 => 0
+  4..=6 => 1
+  else  => 2
+}
+
+// This is 0 for luggage, and for someone who has only put a foot in.
+pub fn Figure.people(self) -> Size { people_in(@widest) }
+
+// The furthest beam that it blocks, counting from the end at which it came in.
+pub fn Figure.progress(self) -> Beam {
+  max(beams.counted_from(@from, @shadow.first), beams.counted_from(@from, @shadow.last))
+}
+
+pub fn Figure.has_reached_panels(self) -> Bool { @progress() >= approach_beams }
+
+// For a figure that's gone, this tells a passage from backing out.
+pub fn Figure.is_on_far_side(self) -> Bool { @shadow.nearer_end() != @from }
+
+// Moves each figure to its shadow in a new reading, and adds a figure for each shadow that's new.
+// Removes and returns those that cast a shadow no more.
+pub fn follow(edit figures: List<Figure>, shadows: [Shadow]) -> List<Figure> {
+  var present = List<Figure>(), gone = List<Figure>()
+  for figure in figures {
+    if successor(figure.shadow, figures, shadows) is some(shadow) {
+      present.push(Figure { ..figure, shadow, widest: max(figure.widest, shadow.width()) })
+    } else {
+      gone.push(figure)
+    }
+  }
+
+  for shadow in shadows {
+    if not present.any(figure => figure.shadow == shadow) {
+      present.push(Figure { from: shadow.nearer_end(), shadow, widest: shadow.width() })
+    }
+  }
+
+  figures = present
+  gone
+}
+
+// Nothing moves by more than a beam in a tick, so the new shadow touches the previous one. The two
+// also have to be each other's closest, or a figure that leaves could take its follower's shadow.
+fn successor(previous: Shadow, figures: [Figure], shadows: [Shadow]) -> Shadow? {
+  next = try shadows.min_by(shadow => distance(previous, shadow))
+  closest = try figures.min_by(figure => distance(figure.shadow, next))
+  touches = next.first <= previous.last + 1 and previous.first <= next.last + 1
+  if touches and closest.shadow == previous { next } else { none }
+}
+
+fn distance(a: Shadow, b: Shadow) -> Int { (a.first - b.first).abs() + (a.last - b.last).abs() }
