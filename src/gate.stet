@@ -1,8 +1,10 @@
-// The controller of one lane.
+// The controller of one lane. All that it knows of people is which beams they block.
+import ./beams { Beams }
 import ./events { Event }
 import ./grants { Grants }
 import ./panels { Motion, Panels }
 import ./refusal { Refusal }
+import ./tracker { Figure }
 
 // The directions in which a lane may be used.
 pub table Mode | word: Str | allows_entry: Bool | allows_exit: Bool {
@@ -16,6 +18,7 @@ pub type Gate {
   pub readonly mode: Mode = :entry,
   pub readonly panels: Panels = Panels(),
   pub readonly grants: Grants = Grants(),
+  figures: List<Figure> = [],
 }
 
 pub fn Gate.new() -> Gate { Gate {} }
@@ -40,12 +43,30 @@ pub fn Gate.is_entry_green(self, is_evacuating: Bool) -> Bool {
   @entry_refusal(is_evacuating) is none and @grants.available() > 0
 }
 
-// Runs the gate for one tick, and adds what happened to `events`.
-pub fn Gate.tick(edit self, is_evacuating: Bool, edit events: List<Event>) {
-  for grant in @grants.idle() { events.push(:unused(grant)) }
+pub fn Gate.is_exit_green(self, is_evacuating: Bool) -> Bool { is_evacuating or @mode.allows_exit }
 
-  wants_open = is_evacuating or @is_entry_green(is_evacuating)
-  @move_panels(if wants_open { :open } else { :close }, edit events)
+// Runs the gate for one tick, and adds what happened to `events`.
+pub fn Gate.tick(edit self, blocked: Beams, is_evacuating: Bool, edit events: List<Event>) {
+  _ = tracker.follow(edit @figures, beams.shadows(blocked))
+  if @figures.is_empty() {
+    for grant in @grants.idle() { events.push(:unused(grant)) }
+  }
+
+  @move_panels(@choose_motion(blocked, is_evacuating), edit events)
+}
+
+// ## The panels
+
+fn Gate.choose_motion(self, blocked: Beams, is_evacuating: Bool) -> Motion {
+  // Panels that are already shut can't hit anyone, so a blocked beam doesn't open them.
+  could_hit = beams.any_beside_panels(blocked) and @panels.phase() is not :closed
+  if is_evacuating or could_hit or @wants_open() { :open } else { :close }
+}
+
+// Whether there's a reason to be open, when there's no evacuation.
+fn Gate.wants_open(self) -> Bool {
+  @is_entry_green(false)
+    or (@is_exit_green(false) and @figures.any(figure => figure.from is :inside))
 }
 
 fn Gate.move_panels(edit self, motion: Motion, edit events: List<Event>) {

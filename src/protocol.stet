@@ -1,12 +1,22 @@
 // Parses a line into a request.
+import ./beams { Side }
+import ./crowd { Headcount }
 import ./gate { Mode }
 import ./refusal { Refusal }
 import ./ticks { ms_per_tick }
+import ./walker { Pace, Script }
 
 const max_duration_ms = 3_600_000
 
 pub type Query = status(lane: Int)
-pub type Command = grant(lane: Int) | set_mode(lane: Int, mode: Mode) | evacuate | all_clear
+
+pub type Command =
+  | grant(lane: Int)
+  | set_mode(lane: Int, mode: Mode)
+  | walk(lane: Int, script: Script, count: Headcount)
+  | evacuate
+  | all_clear
+
 pub type Request = query(Query) | command(Command) | step(ticks: Size) | watch(from: Int?)
 
 pub fn parse(line: [u8]) -> Request fails Refusal {
@@ -17,7 +27,7 @@ pub fn parse(line: [u8]) -> Request fails Refusal {
     else fail Refusal.bad_arguments
 }
 
-type Verb = status | grant | mode | evacuate | allclear | step | watch
+type Verb = status | grant | mode | walk | evacuate | allclear | step | watch
 
 fn parse_arguments(verb: Verb, arguments: [Str]) -> Request? {
   match (verb, arguments) {
@@ -26,6 +36,7 @@ fn parse_arguments(verb: Verb, arguments: [Str]) -> Request? {
     (:mode, [lane, word]) => {
       :command(:set_mode(try number(lane), try Mode.all.first_where(mode => mode.word == word)))
     }
+    (:walk, [lane, direction, ..]) => :command(try parse_walk(lane, direction, arguments[2..]))
     (:evacuate, []) => :command(:evacuate)
     (:allclear, []) => :command(:all_clear)
     (:step, [ms]) => :step(try duration_in_ticks(ms))
@@ -33,6 +44,27 @@ fn parse_arguments(verb: Verb, arguments: [Str]) -> Request? {
     (:watch, [from]) => :watch(try number(from))
     else => none
   }
+}
+
+fn parse_walk(lane: Str, direction: Str, options: [Str]) -> Command? {
+  from: Side = match direction {
+    "in" => :outside
+    "out" => :inside
+    else => return none
+  }
+
+  var script = Script { from }, count: Headcount = 1, seen = Set<Text>()
+  for option in options {
+    (name, value) = option.cut('=')
+    if not seen.add(name) { return none }
+    match (name, value) {
+      ("count", some(word)) => count = try Headcount.of(try number(word))
+      ("pace", some(word)) => script.pace = try Pace.from_name(word)
+      else => return none
+    }
+  }
+
+  :walk(try number(lane), script, count)
 }
 
 fn number(word: Str) -> Int? { Int.of(try word.parse_digits(10)) }

@@ -7,5 +7,6 @@ pub table Refusal | explanation: Str {
   no_entry        | "the lane isn't set for entry"
   evacuating      | "nobody may enter during an evacuation"
   too_many_grants | "the lane has too many pending grants"
+  queue_full      | "the lane's queue has no room for that many"
   real_clock      | "STEP needs a server that was started with --clock manual"
 }

@@ -11,13 +11,22 @@ pub fn answer(venue: Venue, query: Query) -> Text {
 
 fn status(lane: Lane) -> Text {
   gate = lane.gate
-  "OK mode={gate.mode.word} panels={gate.panels.phase().name} grants={gate.grants.pending()}"
+  picture = lane.crowd.blocked_beams().map(is_blocked => if is_blocked { "#" } else { "." })
+  fields: List<Text> = [
+    "mode={gate.mode.word}",
+    "panels={gate.panels.phase().name}",
+    "grants={gate.grants.pending()}",
+    "walkers={lane.crowd.size()}",
+    "beams={picture.join("")}",
+  ]
+  "OK {fields.join(" ")}"
 }
 
 pub fn run(edit venue: Venue, command: Command) -> Text {
   match command {
     :grant(lane) => return "OK grant={venue.grant(lane)}"
     :set_mode(lane, mode) => venue.set_mode(lane, mode)
+    :walk(lane, script, count) => venue.send_walkers(lane, script, count)
     :evacuate => venue.evacuate()
     :all_clear => venue.give_all_clear()
   }

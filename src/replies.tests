@@ -48,6 +48,13 @@ test "bad arguments are refused" {
     "STATUS 99999999999999999999",
     "MODE 1",
     "EVACUATE 1",
+    "WALK 1",
+    "WALK 1 up",
+    "WALK 1 in count=0",
+    "WALK 1 in count=10001",
+    "WALK 1 in count=1 count=2",
+    "WALK 1 in pace",
+    "WALK 1 in hat",
     "STEP 0",
     "STEP 30",
     "STEP 3600020",
@@ -78,6 +85,37 @@ test "a lane holds a thousand grants" {
   var venue = Venue(1)
   for number in 1..=1000 { expect venue.send("GRANT 1") == "OK grant={number}" }
   expect venue.send("GRANT 1") == "ERR too_many_grants"
+}
+
+// ## Walking
+
+test "someone with no grant waits at the panels, and gives up after ten seconds" {
+  var venue = Venue(1)
+  _ = venue.send("WALK 1 in; STEP 10000")
+  expect venue.send("STATUS 1")
+    == "OK mode=in panels=closed grants=0 walkers=1 beams=....####............"
+  _ = venue.send("STEP 2000")
+  expect venue.status("walkers") == "0"
+}
+
+test "a lane opens for someone who is leaving only if it's set for that" {
+  var venue = Venue(1)
+  (mode, phase) = each(("out", "open"), ("both", "open"), ("in", "closed"), ("closed", "closed"))
+  _ = venue.send("MODE 1 {mode}; WALK 1 out; STEP 1000")
+  expect venue.status("panels") == phase
+}
+
+test "a lane that's ordered closed waits until the beams beside its panels are clear" {
+  var venue = Venue(1)
+  _ = venue.send("GRANT 1; WALK 1 in pace=slow; STEP 1800; MODE 1 closed; STEP 1320")
+  expect venue.status("beams") == "...........####....." and venue.status("panels") == "open"
+  _ = venue.send("STEP 20")
+  expect venue.status("beams") == "............####...." and venue.status("panels") == "closing"
+}
+
+test "a lane's queue holds ten thousand" {
+  var venue = Venue(1)
+  expect venue.send("WALK 1 in count=10000; WALK 1 out") == "ERR queue_full"
 }
 
 // ## Evacuation

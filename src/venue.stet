@@ -1,12 +1,14 @@
 // The row of lanes, which is the state that all connections share. Nothing here waits.
 import shared_state { SharedState, Visitor }
 import tasks
+import ./crowd { Crowd, Headcount }
 import ./events { Event }
 import ./gate { Gate, Mode }
 import ./journal { Entry, Journal }
 import ./panels { swing_ticks }
 import ./refusal { Refusal }
 import ./ticks { ms_per_tick }
+import ./walker { Script, View }
 
 pub type LaneCount = Int where 1 <= it <= 100
 
@@ -14,11 +16,18 @@ pub const event_added = tasks.Notify.new()
 
 pub shared port Shared = SharedState<Venue>
 
-pub data Lane { gate: Gate = Gate() }
+pub data Lane { gate: Gate = Gate(), crowd: Crowd = Crowd() }
 
 fn Lane.tick(edit self, is_evacuating: Bool) -> List<Event> {
+  @crowd.tick(View {
+    panels: @gate.panels,
+    is_entry_green: @gate.is_entry_green(is_evacuating),
+    is_exit_green: @gate.is_exit_green(is_evacuating),
+  })
+
+  // The gate goes second, so that its panels never act on an old reading.
   var events = List<Event>()
-  @gate.tick(is_evacuating, edit events)
+  @gate.tick(@crowd.blocked_beams(), is_evacuating, edit events)
   events
 }
 
@@ -38,7 +47,10 @@ pub fn Venue.new(lane_count: LaneCount) -> Venue {
   Venue { lanes: List.filled(lane_count, Lane {}) }
 }
 
-fn Venue.visit_tables(edit self, edit visitor: Visitor) { @journal.visit_tables(edit visitor) }
+fn Venue.visit_tables(edit self, edit visitor: Visitor) {
+  @journal.visit_tables(edit visitor)
+  for edit lane in @lanes { lane.crowd.visit_tables(edit visitor) }
+}
 
 pub fn share(lane_count: LaneCount) -> SharedState<Venue> {
   shared_state.new(Venue(lane_count), Venue.visit_tables)
@@ -81,6 +93,11 @@ pub fn Venue.grant(edit self, number: Int) -> Size {
   grant = @lanes[index].gate.grant(is_evacuating)
   @report(number, :granted(grant))
   grant
+}
+
+pub fn Venue.send_walkers(edit self, number: Int, script: Script, count: Headcount) {
+  index = @index_of(number)
+  @lanes[index].crowd.add(script, count)
 }
 
 // ## Evacuation

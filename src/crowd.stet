@@ -1,0 +1,68 @@
+// The people at one lane, which is only wide enough for single file. The gate knows nothing of
+// them but the beams that they block.
+import shared_state { Queue, Visitor }
+import ./beams { Beams, beam_count }
+import ./refusal { Refusal }
+import ./walker { Script, View, Walker }
+
+const max_queue = 10_000
+
+// The distance in centimeters that people keep from each other.
+const min_gap = 20
+
+pub type Headcount = Int where 1 <= it <= max_queue
+
+pub type Crowd {
+  walkers: List<Walker> = [],      // those in the lane, who all came from one end, earliest first
+  queue: Queue<Script> = Queue(),  // those who are waiting at either end
+}
+
+pub fn Crowd.new() -> Crowd { Crowd {} }
+
+pub fn Crowd.visit_tables(edit self, edit visitor: Visitor) { @queue.visit(edit visitor) }
+
+// How many scripts haven't finished.
+pub fn Crowd.size(self) -> Int { @walkers.size + @queue.size() }
+
+pub fn Crowd.add(edit self, script: Script, count: Headcount) {
+  if @size() + count > max_queue { fail Refusal.queue_full }
+  for _ in 0..count { @queue.push_back(script) }
+}
+
+pub fn Crowd.blocked_beams(self) -> Beams {
+  var blocked = [false; beam_count]
+  for walker in @walkers { walker.block_beams(edit blocked) }
+  blocked
+}
+
+pub fn Crowd.tick(edit self, view: View) {
+  for index in 0..@walkers.size {
+    room = @room_for(index)
+    @walkers[index].step(view, room)
+  }
+
+  @walkers.retain(walker => not walker.has_left())
+  if @queue.first() is some(script) and @may_step_in(script) {
+    @walkers.push(Walker(script))
+    @queue.pop_front()
+  }
+}
+
+// Returns how far a walker can go before they're too close to another, or none if the way is clear.
+fn Crowd.room_for(self, index: Size) -> Int? {
+  walker = @walkers[index]
+  if walker.heading is :onward {
+    @walkers.get(index - 1).map(ahead => ahead.rear() - walker.front - min_gap)
+  } else {
+    @walkers.get(index + 1).map(behind => walker.rear() - behind.front - min_gap)
+  }
+}
+
+// People wait outside the lane until the one before them has been let through.
+fn Crowd.may_step_in(self, script: Script) -> Bool {
+  last = @walkers.last() else return true
+  last.script.from == script.from
+    and last.heading is :onward
+    and last.rear() >= min_gap
+    and last.has_reached_panels()
+}
