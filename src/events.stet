@@ -1,7 +1,17 @@
 // What the server reports to those who watch.
+import ./beams { Side }
 import ./gate { Mode }
 
+// One person who went all the way through a lane.
+pub type Passage =
+  | admitted(grant: Int)  // came in on a grant
+  | tailgater             // came in without one
+  | exited                // left by a lane that allowed it
+  | wrong_way             // left by one that didn't
+
 pub type Event =
+  | passage(Passage)
+  | turned_back(to: Side)
   | granted(grant: Int)
   | unused(grant: Int)
   | opened
@@ -12,6 +22,11 @@ pub type Event =
 
 pub fn Event.describe(self) -> Text {
   match self {
+    :passage(:admitted(grant)) => "admitted grant={grant}"
+    :passage(:tailgater) => "tailgater"
+    :passage(:exited) => "exited"
+    :passage(:wrong_way) => "wrong_way"
+    :turned_back(side) => "turned_back to={side.name}"
     :granted(grant) => "granted grant={grant}"
     :unused(grant) => "unused grant={grant}"
     :opened => "opened"

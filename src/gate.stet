@@ -1,10 +1,10 @@
 // The controller of one lane. All that it knows of people is which beams they block.
-import ./beams { Beams }
-import ./events { Event }
+import ./beams { Beams, Side }
+import ./events { Event, Passage }
 import ./grants { Grants }
 import ./panels { Motion, Panels }
 import ./refusal { Refusal }
-import ./tracker { Figure }
+import ./tracker { Crossing, Figure }
 
 // The directions in which a lane may be used.
 pub table Mode | word: Str | allows_entry: Bool | allows_exit: Bool {
@@ -38,21 +38,64 @@ pub fn Gate.grant(edit self, is_evacuating: Bool) -> Size {
   @grants.issue()
 }
 
-// The lamp shows whether the next person may go through.
-pub fn Gate.is_entry_green(self, is_evacuating: Bool) -> Bool {
-  @entry_refusal(is_evacuating) is none and @grants.available() > 0
+// The lamp at each end shows whether the next person from there may go through.
+pub fn Gate.is_green(self, from: Side, is_evacuating: Bool) -> Bool {
+  match from {
+    :outside => @entry_refusal(is_evacuating) is none and @grants.available() > 0
+    :inside => is_evacuating or @mode.allows_exit
+  }
 }
-
-pub fn Gate.is_exit_green(self, is_evacuating: Bool) -> Bool { is_evacuating or @mode.allows_exit }
 
 // Runs the gate for one tick, and adds what happened to `events`.
 pub fn Gate.tick(edit self, blocked: Beams, is_evacuating: Bool, edit events: List<Event>) {
-  _ = tracker.follow(edit @figures, beams.shadows(blocked))
+  for figure in tracker.follow(edit @figures, beams.shadows(blocked)) {
+    settle(figure, edit @grants, edit events)
+  }
+
+  @judge_arrivals(is_evacuating)
   if @figures.is_empty() {
     for grant in @grants.idle() { events.push(:unused(grant)) }
   }
 
   @move_panels(@choose_motion(blocked, is_evacuating), edit events)
+}
+
+// ## Passages
+
+// Permission is decided at the panels, and not at the far end. Otherwise a tailgater could take a
+// grant that was issued, after they slipped through, for the next person.
+fn Gate.judge_arrivals(edit self, is_evacuating: Bool) {
+  for index in 0..@figures.size {
+    figure = @figures[index]
+    if figure.crossing is not none or not figure.has_reached_panels() { continue }
+    people = figure.people()
+    permitted = match (@is_green(figure.from, is_evacuating), figure.from) {
+      (true, :outside) => @grants.hold(people)
+      (true, :inside) => people
+      (false, _) => 0
+    }
+
+    @figures[index].crossing = Crossing { people, permitted }
+  }
+}
+
+// Reports a figure that has left the lane, and spends or releases the grants that it held.
+fn settle(figure: Figure, edit grants: Grants, edit events: List<Event>) {
+  if figure.is_on_far_side() and figure.crossing is some(crossing) {
+    for person in 0..crossing.people {
+      events.push(:passage(pass(figure.from, person < crossing.permitted, edit grants)))
+    }
+  } else {
+    grants.release(figure.grants_held())
+    for _ in 0..figure.people() { events.push(:turned_back(figure.from)) }
+  }
+}
+
+fn pass(from: Side, is_permitted: Bool, edit grants: Grants) -> Passage {
+  match from {
+    :outside => if is_permitted { :admitted(grants.spend()) } else { :tailgater }
+    :inside => if is_permitted { :exited } else { :wrong_way }
+  }
 }
 
 // ## The panels
@@ -65,8 +108,15 @@ fn Gate.choose_motion(self, blocked: Beams, is_evacuating: Bool) -> Motion {
 
 // Whether there's a reason to be open, when there's no evacuation.
 fn Gate.wants_open(self) -> Bool {
-  @is_entry_green(false)
-    or (@is_exit_green(false) and @figures.any(figure => figure.from is :inside))
+  if @next_at_panels() is some(next) and next.people() > 0 { return @is_green(next.from, false) }
+
+  // Someone who has gone through may be trailing luggage, and may yet back out.
+  @is_green(:outside, false)
+    or @figures.any(figure => figure.crossing is not none or @is_green(figure.from, false))
+}
+
+fn Gate.next_at_panels(self) -> Figure? {
+  @figures.filter(figure => figure.crossing is none).max_by(figure => figure.progress())
 }
 
 fn Gate.move_panels(edit self, motion: Motion, edit events: List<Event>) {

@@ -19,6 +19,8 @@ pub type Grants {
   // No grant is made up or lost.
   claim @issued == @spent + @lapsed + @deadlines.size
   claim @held <= @deadlines.size
+  // A grant that has been settled never comes back.
+  claim every method { @spent >= old @spent and @lapsed >= old @lapsed }
 
 pub fn Grants.new() -> Grants { Grants {} }
 
@@ -37,6 +39,34 @@ pub fn Grants.issue(edit self) -> Size {
   @deadlines.push(@idle_ticks + lifetime_ticks)
   @issued += 1
   @issued
+}
+
+// Sets grants aside for people who have reached the panels, and returns how many of them got one.
+pub fn Grants.hold(edit self, people: Size) -> Size {
+  count = min(people, @available())
+  @held += count
+  count
+}
+
+// Makes held grants available again.
+pub fn Grants.release(edit self, count: Size) {
+  require count <= @held
+
+  @held -= count
+}
+
+// Spends a held grant, and returns its number.
+pub fn Grants.spend(edit self) -> Int {
+  require @held > 0
+
+  // It's one that was issued, and hadn't been spent or lapsed.
+  claim old @spent + old @lapsed < result <= @issued
+  claim result == @spent + @lapsed
+
+  _ = @deadlines.remove(0)
+  @held -= 1
+  @spent += 1
+  @spent + @lapsed
 }
 
 // Counts a tick in which the lane stood empty, and returns the numbers of the grants that lapsed.

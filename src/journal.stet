@@ -6,8 +6,8 @@ import ./events { Event }
 const default_capacity = 100_000
 const page_size = 500
 
-// `lane` is none for an event that concerns them all.
-pub data Entry { time_ms: Int, lane: Int?, event: Event }
+// `lane` is none for an event that concerns them all. `inside` is the number after the event.
+pub data Entry { time_ms: Int, lane: Int?, event: Event, inside: Size }
 
 pub type Journal { capacity: Size, entries: Queue<Entry> = Queue(), first_number: Int = 1 }
 
@@ -38,7 +38,9 @@ pub fn Journal.page_from(self, start: Int) -> Page {
   for number in start..end {
     entry = @entries.get(number - @first_number) else panic("the page is inside the journal")
     lane: Text = if entry.lane is some(only) { "{only}" } else { "all" }
-    text.add("EVENT {number} time={entry.time_ms} lane={lane} {entry.event.describe()}\n")
+    text.add("EVENT {number} time={entry.time_ms} lane={lane} {entry.event.describe()}")
+    if entry.event is :passage(_) { text.add(" inside={entry.inside}") }
+    text.push('\n')
   }
 
   Page { text, next_number: end }

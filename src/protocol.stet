@@ -8,7 +8,7 @@ import ./walker { Pace, Script }
 
 const max_duration_ms = 3_600_000
 
-pub type Query = status(lane: Int)
+pub type Query = status(lane: Int) | totals
 
 pub type Command =
   | grant(lane: Int)
@@ -27,11 +27,12 @@ pub fn parse(line: [u8]) -> Request fails Refusal {
     else fail Refusal.bad_arguments
 }
 
-type Verb = status | grant | mode | walk | evacuate | allclear | step | watch
+type Verb = status | totals | grant | mode | walk | evacuate | allclear | step | watch
 
 fn parse_arguments(verb: Verb, arguments: [Str]) -> Request? {
   match (verb, arguments) {
     (:status, [lane]) => :query(:status(try number(lane)))
+    (:totals, []) => :query(:totals)
     (:grant, [lane]) => :command(:grant(try number(lane)))
     (:mode, [lane, word]) => {
       :command(:set_mode(try number(lane), try Mode.all.first_where(mode => mode.word == word)))

@@ -6,6 +6,7 @@ import ./venue { Lane, Venue }
 pub fn answer(venue: Venue, query: Query) -> Text {
   match query {
     :status(lane) => status(venue.lane(lane))
+    :totals => totals(venue)
   }
 }
 
@@ -18,6 +19,23 @@ fn status(lane: Lane) -> Text {
     "grants={gate.grants.pending()}",
     "walkers={lane.crowd.size()}",
     "beams={picture.join("")}",
+  ]
+  "OK {fields.join(" ")}"
+}
+
+fn totals(venue: Venue) -> Text {
+  counts = venue.totals
+  fields: List<Text> = [
+    "inside={counts.inside}",
+    "admitted={counts.admitted}",
+    "tailgaters={counts.tailgaters}",
+    "exited={counts.exited}",
+    "wrong_way={counts.wrong_way}",
+    "turned_back={counts.turned_back}",
+    "granted={counts.granted}",
+    "unused={counts.unused}",
+    "evacuating={venue.is_evacuating()}",
+    "time={venue.time_ms()}",
   ]
   "OK {fields.join(" ")}"
 }

@@ -105,12 +105,12 @@ test "a lane opens for someone who is leaving only if it's set for that" {
   expect venue.status("panels") == phase
 }
 
-test "a lane that's ordered closed waits until the beams beside its panels are clear" {
+test "the panels close on someone with no grant as soon as the beams beside them are clear" {
   var venue = Venue(1)
-  _ = venue.send("GRANT 1; WALK 1 in pace=slow; STEP 1800; MODE 1 closed; STEP 1320")
-  expect venue.status("beams") == "...........####....." and venue.status("panels") == "open"
+  _ = venue.send("GRANT 1; WALK 1 in count=2 pace=slow; STEP 3120")
+  expect venue.status("beams") == "...####....####....." and venue.status("panels") == "open"
   _ = venue.send("STEP 20")
-  expect venue.status("beams") == "............####...." and venue.status("panels") == "closing"
+  expect venue.status("beams") == "...####.....####...." and venue.status("panels") == "closing"
 }
 
 test "a lane's queue holds ten thousand" {
@@ -118,7 +118,57 @@ test "a lane's queue holds ten thousand" {
   expect venue.send("WALK 1 in count=10000; WALK 1 out") == "ERR queue_full"
 }
 
+// ## Passages
+
+test "one grant admits one person, at any pace, and the next is turned away" {
+  var venue = Venue(1)
+  pace = each("slow", "normal", "brisk", "run")
+  _ = venue.send("GRANT 1; WALK 1 in count=2 pace={pace}; STEP 30000")
+  expect venue.send("TOTALS").starts_with(
+    "OK inside=1 admitted=1 tailgaters=0 exited=0 wrong_way=0 turned_back=1 granted=1 unused=0 "
+  )
+}
+
+test "a grant lets in someone who is already waiting" {
+  var venue = Venue(1)
+  expect venue.play("WALK 1 in; STEP 5000; GRANT 1; STEP 5000")
+    == "granted grant=1, opened, admitted grant=1 inside=1, closed"
+}
+
+test "grants don't lapse while a queue is moving through the lane" {
+  var venue = Venue(1)
+  _ = venue.send("{"GRANT 1; ".repeat(50)}WALK 1 in count=50; STEP 60000")
+  expect venue.totals.admitted == 50 and venue.totals.unused == 0
+}
+
+test "people take turns in a two-way lane, and one who leaves doesn't use a grant" {
+  var venue = Venue(1)
+  _ = venue.send("MODE 1 both; GRANT 1; GRANT 1")
+  expect venue.play("WALK 1 in; WALK 1 out; WALK 1 in; STEP 10000")
+    == "opened, admitted grant=1 inside=1, exited inside=0, admitted grant=2 inside=1, closed"
+}
+
+test "someone who leaves an empty venue doesn't hide a later arrival" {
+  var venue = Venue(1)
+  _ = venue.send("MODE 1 both; GRANT 1")
+  expect venue.play("WALK 1 out; WALK 1 in; STEP 10000")
+    == "opened, exited inside=0, admitted grant=1 inside=1, closed"
+}
+
+test "someone who has been let through is admitted, whatever is ordered after that" {
+  var venue = Venue(1)
+  _ = venue.send("GRANT 1; WALK 1 in; STEP 1000; {each("MODE 1 closed", "EVACUATE")}; STEP 20000")
+  expect venue.totals.admitted == 1 and venue.totals.unused == 0
+}
+
 // ## Evacuation
+
+test "in an evacuation people are counted out through any lane" {
+  var venue = Venue(2)
+  _ = venue.send("MODE 2 closed; GRANT 1; GRANT 1; WALK 1 in count=2; STEP 5000")
+  expect venue.play("EVACUATE; WALK 1 out pace=run; WALK 2 out; STEP 5000")
+    == "evacuation, opened, opened, exited inside=1, exited inside=0"
+}
 
 test "no entry is granted during an evacuation" {
   var venue = Venue(1)

@@ -29,6 +29,10 @@ pub fn Figure.progress(self) -> Beam {
 
 pub fn Figure.has_reached_panels(self) -> Bool { @progress() >= approach_beams }
 
+pub fn Figure.grants_held(self) -> Size {
+  if @from is :outside and @crossing is some(crossing) { crossing.permitted } else { 0 }
+}
+
 // For a figure that's gone, this tells a passage from backing out.
 pub fn Figure.is_on_far_side(self) -> Bool { @shadow.nearer_end() != @from }
 

@@ -8,6 +8,7 @@ import ./journal { Entry, Journal }
 import ./panels { swing_ticks }
 import ./refusal { Refusal }
 import ./ticks { ms_per_tick }
+import ./totals { Totals }
 import ./walker { Script, View }
 
 pub type LaneCount = Int where 1 <= it <= 100
@@ -21,8 +22,8 @@ pub data Lane { gate: Gate = Gate(), crowd: Crowd = Crowd() }
 fn Lane.tick(edit self, is_evacuating: Bool) -> List<Event> {
   @crowd.tick(View {
     panels: @gate.panels,
-    is_entry_green: @gate.is_entry_green(is_evacuating),
-    is_exit_green: @gate.is_exit_green(is_evacuating),
+    is_entry_green: @gate.is_green(:outside, is_evacuating),
+    is_exit_green: @gate.is_green(:inside, is_evacuating),
   })
 
   // The gate goes second, so that its panels never act on an old reading.
@@ -36,6 +37,7 @@ pub type Venue {
   now: Size = 0,  // in ticks since the start
   evacuating_since: Size? = none,
   pub readonly journal: Journal = Journal(),
+  pub readonly totals: Totals = Totals(),
 }
   // **Evacuation.** Whatever else is ordered, every lane is fully open one swing after the order,
   // and stays so while it stands.
@@ -67,7 +69,8 @@ pub fn change<R: Owned, E>(make_change: pure fn(edit Venue) -> R fails E) -> R {
 }
 
 fn Venue.report(edit self, lane: Int?, event: Event) {
-  @journal.add(Entry { time_ms: @time_ms(), lane, event })
+  @totals.record(event)
+  @journal.add(Entry { time_ms: @time_ms(), lane, event, inside: @totals.inside })
 }
 
 // Callers number the lanes from 1.
