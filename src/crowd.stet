@@ -37,8 +37,14 @@ pub fn Crowd.blocked_beams(self) -> Beams {
 
 pub fn Crowd.tick(edit self, view: View) {
   for index in 0..@walkers.size {
+    if index > 0 and @walkers[index - 1].heading is not :onward { @walkers[index].give_way() }
     room = @room_for(index)
     @walkers[index].step(view, room)
+  }
+
+  // The last one in is the first one back out, so they rejoin the queue in their old order.
+  if @walkers.last() is some(last) and last.heading is :giving_way and last.has_left() {
+    @queue.push_front(last.script)
   }
 
   @walkers.retain(walker => not walker.has_left())

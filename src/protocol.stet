@@ -4,7 +4,7 @@ import ./crowd { Headcount }
 import ./gate { Mode }
 import ./refusal { Refusal }
 import ./ticks { ms_per_tick }
-import ./walker { Pace, Script }
+import ./walker { Pace, Place, Script, Stop }
 
 const max_duration_ms = 3_600_000
 
@@ -61,11 +61,18 @@ fn parse_walk(lane: Str, direction: Str, options: [Str]) -> Command? {
     match (name, value) {
       ("count", some(word)) => count = try Headcount.of(try number(word))
       ("pace", some(word)) => script.pace = try Pace.from_name(word)
+      ("stop", some(word)) => script.stop = try parse_stop(word)
+      ("turn", some(word)) => script.turn_at = try Place.of(try number(word))
       else => return none
     }
   }
 
   :walk(try number(lane), script, count)
+}
+
+fn parse_stop(word: Str) -> Stop? {
+  (place, ms) = word.cut(',')
+  Stop { at: try Place.of(try number(place)), ticks: try duration_in_ticks(try ms) }
 }
 
 fn number(word: Str) -> Int? { Int.of(try word.parse_digits(10)) }

@@ -55,6 +55,10 @@ test "bad arguments are refused" {
     "WALK 1 in count=1 count=2",
     "WALK 1 in pace",
     "WALK 1 in hat",
+    "WALK 1 in turn=0",
+    "WALK 1 in turn=201",
+    "WALK 1 in stop=100",
+    "WALK 1 in stop=100,0",
     "STEP 0",
     "STEP 30",
     "STEP 3600020",
@@ -159,6 +163,37 @@ test "someone who has been let through is admitted, whatever is ordered after th
   var venue = Venue(1)
   _ = venue.send("GRANT 1; WALK 1 in; STEP 1000; {each("MODE 1 closed", "EVACUATE")}; STEP 20000")
   expect venue.totals.admitted == 1 and venue.totals.unused == 0
+}
+
+// ## Stopping and turning back
+
+test "someone who backs out leaves the grant for another try, however far they got" {
+  var venue = Venue(1)
+  expect venue.play("GRANT 1; WALK 1 in turn={each(40, 85, 100, 160, 200)}; STEP 5000")
+    == "granted grant=1, opened, turned_back to=outside"
+  expect venue.play("WALK 1 in; STEP 5000") == "admitted grant=1 inside=1, closed"
+}
+
+test "the next person gives way to someone who backs out, and the panels reopen for that" {
+  var venue = Venue(1)
+  _ = venue.send("GRANT 1; WALK 1 in stop=200,2000 turn=200; WALK 1 in")
+  expect venue.play("STEP 4000") == "opened, closed"
+  expect venue.play("STEP 10000")
+    == "turned_back to=outside, opened, turned_back to=outside, admitted grant=1 inside=1, closed"
+}
+
+test "someone who stands between the panels keeps them open, and keeps the grant" {
+  var venue = Venue(1)
+  _ = venue.send("GRANT 1; WALK 1 in stop=120,60000; STEP 2000; MODE 1 closed")
+  expect venue.play("WALK 1 in; STEP 59000") == ""
+  expect venue.play("STEP 15000") == "closed, admitted grant=1 inside=1, turned_back to=outside"
+}
+
+test "someone who starts to leave and turns back is still inside" {
+  var venue = Venue(1)
+  _ = venue.send("MODE 1 both; GRANT 1; WALK 1 in; STEP 5000")
+  expect venue.play("WALK 1 out turn=150; STEP 5000") == "opened, turned_back to=inside, closed"
+  expect venue.totals.inside == 1
 }
 
 // ## Evacuation

@@ -20,7 +20,15 @@ pub table Pace | stride: Int {
 }
 
 // What a caller asks someone to do.
-pub data Script { from: Side, pace: Pace = :normal }
+pub data Script {
+  from: Side,
+  pace: Pace = :normal,
+  stop: Stop? = none,
+  turn_at: Place? = none,  // where they change their mind and back out
+}
+
+pub type Place = Int where 1 <= it <= lane_length
+pub data Stop { at: Place, ticks: Size }
 
 // What a person can see of the gate.
 pub data View { panels: Panels, is_entry_green: Bool, is_exit_green: Bool }
@@ -30,10 +38,14 @@ pub type Walker {
   pub readonly script: Script,
   pub readonly front: Int = 0,
   pub readonly heading: Heading = :onward,
+  stopped_ticks: Size = 0,
   waited_ticks: Size = 0,
 }
 
-pub type Heading = onward | backing_out
+pub type Heading =
+  | onward
+  | backing_out
+  | giving_way  // backing out to let someone else do so, and will then try again
 
 // The part of the lane that a body takes up, from `rear` to just short of `front`.
 data Body { rear: Int, front: Int }
@@ -69,9 +81,28 @@ pub fn Walker.block_beams(self, edit blocked: Beams) {
   }
 }
 
+pub fn Walker.give_way(edit self) {
+  if @heading is :onward { @heading = :giving_way }
+}
+
 // Takes one tick's step, if the gate allows it. `room` is how far the others let them go, or none
 // if nobody is in the way.
 pub fn Walker.step(edit self, view: View, room: Int?) {
+  if @is_at_scripted_stop() {
+    @stopped_ticks += 1
+  } else if @heading is :onward and @script.turn_at is some(place) and @front >= place {
+    @heading = :backing_out
+  } else {
+    @walk(view, room)
+  }
+}
+
+fn Walker.is_at_scripted_stop(self) -> Bool {
+  stop = @script.stop else return false
+  @heading is :onward and @front >= stop.at and @stopped_ticks < stop.ticks
+}
+
+fn Walker.walk(edit self, view: View, room: Int?) {
   stride = if room is some(limit) { min(@script.pace.stride, limit) } else { @script.pace.stride }
   distance = if @heading is :onward { stride } else { -stride }
   if not @is_stopped_by_gate(view, distance) {
@@ -86,5 +117,5 @@ fn Walker.is_stopped_by_gate(self, view: View, distance: Int) -> Bool {
   body = @person()
   if body.is_in_swing() or not body.is_in_swing(moved_by: distance) { return false }
   is_green = if @script.from is :outside { view.is_entry_green } else { view.is_exit_green }
-  not (view.panels.phase() is :open and is_green)
+  not (view.panels.phase() is :open and (is_green or @has_reached_panels()))
 }
