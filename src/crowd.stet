@@ -3,12 +3,9 @@
 import shared_state { Queue, Visitor }
 import ./beams { Beams, beam_count }
 import ./refusal { Refusal }
-import ./walker { Script, View, Walker }
+import ./walker { Script, View, Walker, min_gap }
 
 const max_queue = 10_000
-
-// The distance in centimeters that people keep from each other.
-const min_gap = 20
 
 pub type Headcount = Int where 1 <= it <= max_queue
 
@@ -58,17 +55,18 @@ pub fn Crowd.tick(edit self, view: View) {
 fn Crowd.room_for(self, index: Size) -> Int? {
   walker = @walkers[index]
   if walker.heading is :onward {
-    @walkers.get(index - 1).map(ahead => ahead.rear() - walker.front - min_gap)
+    gap = walker.script.following_gap()
+    @walkers.get(index - 1).map(ahead => ahead.rear() - walker.front - gap)
   } else {
     @walkers.get(index + 1).map(behind => walker.rear() - behind.front - min_gap)
   }
 }
 
-// People wait outside the lane until the one before them has been let through.
+// All but tailgaters wait outside the lane until the one before them has been let through.
 fn Crowd.may_step_in(self, script: Script) -> Bool {
   last = @walkers.last() else return true
   last.script.from == script.from
     and last.heading is :onward
-    and last.rear() >= min_gap
-    and last.has_reached_panels()
+    and last.rear() >= script.following_gap()
+    and (last.has_reached_panels() or script.tailgate_gap is not none)
 }

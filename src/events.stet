@@ -11,11 +11,13 @@ pub type Passage =
 
 pub type Event =
   | passage(Passage)
+  | luggage
   | turned_back(to: Side)
   | granted(grant: Int)
   | unused(grant: Int)
   | opened
   | closed
+  | reversed  // The panels had begun to close, and are opening again.
   | mode_set(Mode)
   | evacuation
   | all_clear
@@ -26,11 +28,13 @@ pub fn Event.describe(self) -> Text {
     :passage(:tailgater) => "tailgater"
     :passage(:exited) => "exited"
     :passage(:wrong_way) => "wrong_way"
+    :luggage => "luggage"
     :turned_back(side) => "turned_back to={side.name}"
     :granted(grant) => "granted grant={grant}"
     :unused(grant) => "unused grant={grant}"
     :opened => "opened"
     :closed => "closed"
+    :reversed => "reversed"
     :mode_set(mode) => "mode to={mode.word}"
     :evacuation => "evacuation"
     :all_clear => "all_clear"

@@ -82,6 +82,7 @@ fn Gate.judge_arrivals(edit self, is_evacuating: Bool) {
 // Reports a figure that has left the lane, and spends or releases the grants that it held.
 fn settle(figure: Figure, edit grants: Grants, edit events: List<Event>) {
   if figure.is_on_far_side() and figure.crossing is some(crossing) {
+    if crossing.people == 0 { events.push(:luggage) }
     for person in 0..crossing.people {
       events.push(:passage(pass(figure.from, person < crossing.permitted, edit grants)))
     }
@@ -123,6 +124,7 @@ fn Gate.move_panels(edit self, motion: Motion, edit events: List<Event>) {
   before = @panels.phase()
   @panels.swing(motion)
   if @panels.phase() == before { return }
+  if before is :closing and motion is :open { events.push(:reversed) }
   match @panels.phase() {
     :open => events.push(:opened)
     :closed => events.push(:closed)

@@ -4,9 +4,10 @@ import ./crowd { Headcount }
 import ./gate { Mode }
 import ./refusal { Refusal }
 import ./ticks { ms_per_tick }
-import ./walker { Pace, Place, Script, Stop }
+import ./walker { Gap, Pace, Place, Script, Stop, min_gap }
 
 const max_duration_ms = 3_600_000
+const default_bag_gap = 30
 
 pub type Query = status(lane: Int) | totals
 
@@ -61,6 +62,11 @@ fn parse_walk(lane: Str, direction: Str, options: [Str]) -> Command? {
     match (name, value) {
       ("count", some(word)) => count = try Headcount.of(try number(word))
       ("pace", some(word)) => script.pace = try Pace.from_name(word)
+      ("pair", none) => script.is_pair = true
+      ("bag", none) => script.bag_gap = default_bag_gap
+      ("bag", some(word)) => script.bag_gap = try Gap.of(try number(word))
+      ("tailgate", none) => script.tailgate_gap = min_gap
+      ("tailgate", some(word)) => script.tailgate_gap = try Gap.of(try number(word))
       ("stop", some(word)) => script.stop = try parse_stop(word)
       ("turn", some(word)) => script.turn_at = try Place.of(try number(word))
       else => return none

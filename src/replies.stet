@@ -34,6 +34,7 @@ fn totals(venue: Venue) -> Text {
     "turned_back={counts.turned_back}",
     "granted={counts.granted}",
     "unused={counts.unused}",
+    "luggage={counts.luggage}",
     "evacuating={venue.is_evacuating()}",
     "time={venue.time_ms()}",
   ]

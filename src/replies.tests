@@ -59,6 +59,9 @@ test "bad arguments are refused" {
     "WALK 1 in turn=201",
     "WALK 1 in stop=100",
     "WALK 1 in stop=100,0",
+    "WALK 1 in bag=19",
+    "WALK 1 in tailgate=81",
+    "WALK 1 in pair=2",
     "STEP 0",
     "STEP 30",
     "STEP 3600020",
@@ -194,6 +197,67 @@ test "someone who starts to leave and turns back is still inside" {
   _ = venue.send("MODE 1 both; GRANT 1; WALK 1 in; STEP 5000")
   expect venue.play("WALK 1 out turn=150; STEP 5000") == "opened, turned_back to=inside, closed"
   expect venue.totals.inside == 1
+}
+
+// ## Tailgaters and luggage
+
+test "a tailgater who is too close to shut out is reported, and counted as inside" {
+  var venue = Venue(1)
+  expect venue.play("GRANT 1; WALK 1 in; WALK 1 in tailgate; STEP 5000")
+    == "granted grant=1, opened, admitted grant=1 inside=1, tailgater inside=2, closed"
+}
+
+test "closing panels reverse for a tailgater who pushes in between them" {
+  var venue = Venue(1)
+  _ = venue.send("GRANT 1")
+  expect venue.play("WALK 1 in; WALK 1 in tailgate=40; STEP 5000")
+    == "opened, reversed, opened, admitted grant=1 inside=1, tailgater inside=2, closed"
+}
+
+test "a tailgater who leaves more room is shut out" {
+  var venue = Venue(1)
+  expect venue.play("GRANT 1; WALK 1 in; WALK 1 in tailgate=60; STEP 15000")
+    == "granted grant=1, opened, closed, admitted grant=1 inside=1, turned_back to=outside"
+}
+
+test "a tailgater doesn't take a grant that's issued after they slip through" {
+  var venue = Venue(1)
+  _ = venue.send("GRANT 1; WALK 1 in; WALK 1 in tailgate; STEP 1600; GRANT 1")
+  expect venue.play("WALK 1 in; STEP 5000")
+    == "admitted grant=1 inside=1, tailgater inside=2, admitted grant=2 inside=3, closed"
+}
+
+test "two people who are pressed together need two grants" {
+  var venue = Venue(1)
+  expect venue.play("GRANT 1; WALK 1 in pair; STEP 5000")
+    .ends_with("opened, admitted grant=1 inside=1, tailgater inside=2, closed")
+  expect venue.play("GRANT 1; GRANT 1; WALK 1 in pair; STEP 5000")
+    .ends_with("opened, admitted grant=2 inside=3, admitted grant=3 inside=4, closed")
+}
+
+test "trailing luggage uses no grant" {
+  var venue = Venue(1)
+  _ = venue.send("GRANT 1; GRANT 1")
+  expect venue.play("WALK 1 in {each("bag", "bag=20", "bag=80")}; STEP 15000")
+    == "opened, admitted grant=1 inside=1, luggage, unused grant=2, closed"
+}
+
+test "the panels stay open for luggage at a distance at which they'd shut a person out" {
+  var venue = Venue(1)
+  _ = venue.send("GRANT 1; WALK 1 in bag={each(60, 80)}; STEP 400")
+  while venue.totals.luggage == 0 {
+    expect venue.status("panels") == "open"
+    venue.tick()
+  }
+}
+
+test "an open entry lane shuts on someone who walks out, and reports one who outruns it" {
+  var venue = Venue(1)
+  _ = venue.send("GRANT 1; STEP 400")
+  expect venue.play("WALK 1 out tailgate; STEP 13000") == "closed, turned_back to=inside, opened"
+  expect venue.play("WALK 1 out tailgate pace=run; STEP 2000")
+    == "reversed, opened, wrong_way inside=0"
+  expect venue.status("grants") == "1"
 }
 
 // ## Evacuation

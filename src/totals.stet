@@ -8,6 +8,7 @@ pub type Totals {
   pub readonly exited: Size = 0,
   pub readonly wrong_way: Size = 0,
   pub readonly turned_back: Size = 0,
+  pub readonly luggage: Size = 0,
   pub readonly granted: Size = 0,
   pub readonly unused: Size = 0,
 }
@@ -25,9 +26,10 @@ pub fn Totals.record(edit self, event: Event) {
   match event {
     :passage(passage) => @record_passage(passage)
     :turned_back(_) => @turned_back += 1
+    :luggage => @luggage += 1
     :granted(_) => @granted += 1
     :unused(_) => @unused += 1
-    :opened | :closed | :mode_set(_) | :evacuation | :all_clear => {}
+    :opened | :closed | :reversed | :mode_set(_) | :evacuation | :all_clear => {}
   }
 }
 

@@ -1,12 +1,16 @@
 // One scripted person in a lane. Distances are in centimeters, from the end at which they came in.
 import ./beams { Beams, Side, approach_beams, beam_count }
-import ./panels { Panels }
+import ./panels { Panels, swing_ticks }
 import ./ticks { ticks_per_second }
 
 const beam_spacing = 10
 pub const lane_length = beam_count * beam_spacing
 
 const person_depth = 40
+const bag_depth = 20
+
+// The distance that people keep from each other.
+pub const min_gap = 20
 
 // How long someone waits to be let through before they give up.
 const patience_ticks = 10 * ticks_per_second
@@ -23,12 +27,18 @@ pub table Pace | stride: Int {
 pub data Script {
   from: Side,
   pace: Pace = :normal,
+  is_pair: Bool = false,      // two people, pressed together so that they cast one shadow
+  bag_gap: Gap? = none,       // how far behind them they pull a case
+  tailgate_gap: Gap? = none,  // how closely they follow the one ahead, ignoring the lamp
   stop: Stop? = none,
   turn_at: Place? = none,  // where they change their mind and back out
 }
 
+pub type Gap = Int where min_gap <= it <= 80
 pub type Place = Int where 1 <= it <= lane_length
 pub data Stop { at: Place, ticks: Size }
+
+pub fn Script.following_gap(self) -> Gap { @tailgate_gap else min_gap }
 
 // What a person can see of the gate.
 pub data View { panels: Panels, is_entry_green: Bool, is_exit_green: Bool }
@@ -56,15 +66,32 @@ fn beam_position(beam: Int) -> Int { beam * beam_spacing + beam_spacing / 2 }
 const swing_start = beam_position(approach_beams)
 const swing_end = lane_length - swing_start
 
-fn Body.is_in_swing(self, moved_by: Int = 0) -> Bool {
-  @front + moved_by > swing_start and @rear + moved_by <= swing_end
+fn Body.is_in_swing(self) -> Bool { @front > swing_start and @rear <= swing_end }
+
+fn Body.would_enter_swing(self, distance: Int) -> Bool {
+  moved = Body { rear: @rear + distance, front: @front + distance }
+  moved.is_in_swing() and not @is_in_swing()
+}
+
+fn Body.block_beams(self, from: Side, edit blocked: Beams) {
+  for beam in 0..beam_count {
+    if @rear <= beam_position(beam) < @front { blocked[beams.counted_from(from, beam)] = true }
+  }
 }
 
 pub fn Walker.new(script: Script) -> Walker { Walker { script } }
 
-fn Walker.person(self) -> Body { Body { rear: @front - person_depth, front: @front } }
+fn Walker.person(self) -> Body {
+  depth = if @script.is_pair { 2 * person_depth } else { person_depth }
+  Body { rear: @front - depth, front: @front }
+}
 
-pub fn Walker.rear(self) -> Int { @person().rear }
+fn Walker.bag(self) -> Body? {
+  front = @person().rear - (try @script.bag_gap)
+  Body { rear: front - bag_depth, front }
+}
+
+pub fn Walker.rear(self) -> Int { (@bag() else @person()).rear }
 
 pub fn Walker.has_reached_panels(self) -> Bool { @front > swing_start }
 
@@ -73,12 +100,8 @@ pub fn Walker.has_left(self) -> Bool {
 }
 
 pub fn Walker.block_beams(self, edit blocked: Beams) {
-  body = @person()
-  for beam in 0..beam_count {
-    if body.rear <= beam_position(beam) < body.front {
-      blocked[beams.counted_from(@script.from, beam)] = true
-    }
-  }
+  @person().block_beams(@script.from, edit blocked)
+  if @bag() is some(bag) { bag.block_beams(@script.from, edit blocked) }
 }
 
 pub fn Walker.give_way(edit self) {
@@ -114,8 +137,15 @@ fn Walker.walk(edit self, view: View, room: Int?) {
 }
 
 fn Walker.is_stopped_by_gate(self, view: View, distance: Int) -> Bool {
-  body = @person()
-  if body.is_in_swing() or not body.is_in_swing(moved_by: distance) { return false }
+  is_entering_swing = @person().would_enter_swing(distance)
+    or (@bag() is some(bag) and bag.would_enter_swing(distance))
+  if not is_entering_swing { return false }
+
+  // Tailgaters, and those who are already partway through, squeeze past half-open panels.
+  if @script.tailgate_gap is not none or @has_reached_panels() {
+    return view.panels.opening < swing_ticks / 2
+  }
+
   is_green = if @script.from is :outside { view.is_entry_green } else { view.is_exit_green }
-  not (view.panels.phase() is :open and (is_green or @has_reached_panels()))
+  not (is_green and view.panels.phase() is :open)
 }
