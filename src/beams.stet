@@ -39,6 +39,31 @@ pub fn any_beside_panels(flags: Beams) -> Bool {
   flags[approach_beams..beam_count - approach_beams].has(true)
 }
 
+// Replaces the reading of each failed beam with that of the nearest one that works, so that people
+// can still be counted. A tie goes to the beam nearer the panels, or someone who is waiting at them
+// would seem to have stepped in between.
+pub fn bridge(blocked: Beams, failed: Beams) -> Beams {
+  var bridged = blocked
+  for beam in 0..beam_count {
+    if failed[beam] {
+      bridged[beam] = nearest_working(beam, failed) is some(other) and blocked[other]
+    }
+  }
+
+  bridged
+}
+
+fn nearest_working(beam: Beam, failed: Beams) -> Beam? {
+  toward_panels = if beam < beam_count / 2 { 1 } else { -1 }
+  for distance in 1..beam_count {
+    for other in [beam + distance * toward_panels, beam - distance * toward_panels] {
+      if 0 <= other < beam_count and not failed[other] { return other }
+    }
+  }
+
+  none
+}
+
 pub fn shadows(blocked: Beams) -> List<Shadow> {
   var found = List<Shadow>(), first = 0
   for beam in 0..beam_count {

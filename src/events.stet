@@ -1,5 +1,6 @@
 // What the server reports to those who watch.
 import ./beams { Side }
+import ./faults { Fault }
 import ./gate { Mode }
 
 // One person who went all the way through a lane.
@@ -19,6 +20,8 @@ pub type Event =
   | closed
   | reversed  // The panels had begun to close, and are opening again.
   | mode_set(Mode)
+  | fault(Fault)
+  | repaired
   | evacuation
   | all_clear
 
@@ -36,6 +39,8 @@ pub fn Event.describe(self) -> Text {
     :closed => "closed"
     :reversed => "reversed"
     :mode_set(mode) => "mode to={mode.word}"
+    :fault(fault) => "fault part={fault.word()}"
+    :repaired => "repaired"
     :evacuation => "evacuation"
     :all_clear => "all_clear"
   }

@@ -1,6 +1,7 @@
 // The controller of one lane. All that it knows of people is which beams they block.
 import ./beams { Beams, Side }
 import ./events { Event, Passage }
+import ./faults { Fault, Faults }
 import ./grants { Grants }
 import ./panels { Motion, Panels }
 import ./refusal { Refusal }
@@ -18,6 +19,7 @@ pub type Gate {
   pub readonly mode: Mode = :entry,
   pub readonly panels: Panels = Panels(),
   pub readonly grants: Grants = Grants(),
+  pub readonly faults: Faults = Faults {},
   figures: List<Figure> = [],
 }
 
@@ -25,9 +27,14 @@ pub fn Gate.new() -> Gate { Gate {} }
 
 pub fn Gate.set_mode(edit self, mode: Mode) { @mode = mode }
 
+pub fn Gate.break_part(edit self, fault: Fault) { @faults.add(fault) }
+
+pub fn Gate.repair(edit self) { @faults = Faults {} }
+
 // Returns why the lane is letting nobody in, if that's so.
 fn Gate.entry_refusal(self, is_evacuating: Bool) -> Refusal? {
   if is_evacuating { return :evacuating }
+  if not @faults.is_empty() { return :out_of_service }
   if not @mode.allows_entry { return :no_entry }
   none
 }
@@ -42,15 +49,14 @@ pub fn Gate.grant(edit self, is_evacuating: Bool) -> Size {
 pub fn Gate.is_green(self, from: Side, is_evacuating: Bool) -> Bool {
   match from {
     :outside => @entry_refusal(is_evacuating) is none and @grants.available() > 0
-    :inside => is_evacuating or @mode.allows_exit
+    :inside => is_evacuating or (@mode.allows_exit and @faults.is_empty())
   }
 }
 
 // Runs the gate for one tick, and adds what happened to `events`.
 pub fn Gate.tick(edit self, blocked: Beams, is_evacuating: Bool, edit events: List<Event>) {
-  for figure in tracker.follow(edit @figures, beams.shadows(blocked)) {
-    settle(figure, edit @grants, edit events)
-  }
+  shadows = beams.shadows(beams.bridge(blocked, @faults.failed_beams))
+  for figure in tracker.follow(edit @figures, shadows) { settle(figure, edit @grants, edit events) }
 
   @judge_arrivals(is_evacuating)
   if @figures.is_empty() {
@@ -102,9 +108,16 @@ fn pass(from: Side, is_permitted: Bool, edit grants: Grants) -> Passage {
 // ## The panels
 
 fn Gate.choose_motion(self, blocked: Beams, is_evacuating: Bool) -> Motion {
-  // Panels that are already shut can't hit anyone, so a blocked beam doesn't open them.
-  could_hit = beams.any_beside_panels(blocked) and @panels.phase() is not :closed
-  if is_evacuating or could_hit or @wants_open() { :open } else { :close }
+  // An evacuation releases the panels onto their springs, so it needs no motor.
+  if is_evacuating { return :open }
+  if @faults.has_motor_failed { return :stay }
+
+  // A failed beam counts as blocked. Panels that are already shut can't hit anyone, so they stay
+  // so.
+  is_obstructed = beams.any_beside_panels(blocked) or beams.any_beside_panels(@faults.failed_beams)
+  if is_obstructed and @panels.phase() is not :closed { return :open }
+
+  if @wants_open() { :open } else { :close }
 }
 
 // Whether there's a reason to be open, when there's no evacuation.
@@ -128,6 +141,6 @@ fn Gate.move_panels(edit self, motion: Motion, edit events: List<Event>) {
   match @panels.phase() {
     :open => events.push(:opened)
     :closed => events.push(:closed)
-    :opening | :closing => {}
+    :opening | :closing | :ajar => {}
   }
 }

@@ -9,8 +9,8 @@ pub const swing_ticks = 400 / ms_per_tick
 // How far the panels are open, in ticks of movement from closed.
 type Opening = Int where 0 <= it <= swing_ticks
 
-pub type Motion = open | close
-pub type Phase = closed | opening | open | closing
+pub type Motion = open | close | stay
+pub type Phase = closed | opening | open | closing | ajar
 
 pub type Panels { pub readonly opening: Opening = 0, last_motion: Motion = :close }
 
@@ -22,6 +22,7 @@ pub fn Panels.phase(self) -> Phase {
   match @last_motion {
     :open => :opening
     :close => :closing
+    :stay => :ajar
   }
 }
 
@@ -31,5 +32,6 @@ pub fn Panels.swing(edit self, motion: Motion) {
   match motion {
     :open => if @opening < swing_ticks { @opening += 1 }
     :close => if @opening > 0 { @opening -= 1 }
+    :stay => {}
   }
 }

@@ -1,6 +1,7 @@
 // Parses a line into a request.
-import ./beams { Side }
+import ./beams { Beam, Side }
 import ./crowd { Headcount }
+import ./faults { Fault }
 import ./gate { Mode }
 import ./refusal { Refusal }
 import ./ticks { ms_per_tick }
@@ -15,6 +16,8 @@ pub type Command =
   | grant(lane: Int)
   | set_mode(lane: Int, mode: Mode)
   | walk(lane: Int, script: Script, count: Headcount)
+  | break_part(lane: Int, fault: Fault)
+  | repair(lane: Int)
   | evacuate
   | all_clear
 
@@ -28,7 +31,18 @@ pub fn parse(line: [u8]) -> Request fails Refusal {
     else fail Refusal.bad_arguments
 }
 
-type Verb = status | totals | grant | mode | walk | evacuate | allclear | step | watch
+type Verb =
+  | status
+  | totals
+  | grant
+  | mode
+  | walk
+  | fault
+  | repair
+  | evacuate
+  | allclear
+  | step
+  | watch
 
 fn parse_arguments(verb: Verb, arguments: [Str]) -> Request? {
   match (verb, arguments) {
@@ -39,6 +53,8 @@ fn parse_arguments(verb: Verb, arguments: [Str]) -> Request? {
       :command(:set_mode(try number(lane), try Mode.all.first_where(mode => mode.word == word)))
     }
     (:walk, [lane, direction, ..]) => :command(try parse_walk(lane, direction, arguments[2..]))
+    (:fault, [lane, part]) => :command(:break_part(try number(lane), try parse_fault(part)))
+    (:repair, [lane]) => :command(:repair(try number(lane)))
     (:evacuate, []) => :command(:evacuate)
     (:allclear, []) => :command(:all_clear)
     (:step, [ms]) => :step(try duration_in_ticks(ms))
@@ -79,6 +95,11 @@ fn parse_walk(lane: Str, direction: Str, options: [Str]) -> Command? {
 fn parse_stop(word: Str) -> Stop? {
   (place, ms) = word.cut(',')
   Stop { at: try Place.of(try number(place)), ticks: try duration_in_ticks(try ms) }
+}
+
+fn parse_fault(part: Str) -> Fault? {
+  if part == "motor" { return :motor }
+  :beam(try Beam.of(try number(try part.strip_prefix("beam"))))
 }
 
 fn number(word: Str) -> Int? { Int.of(try word.parse_digits(10)) }

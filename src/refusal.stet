@@ -5,6 +5,7 @@ pub table Refusal | explanation: Str {
   no_such_lane    | "there's no lane with that number"
   no_such_event   | "there's no event with that number"
   no_entry        | "the lane isn't set for entry"
+  out_of_service  | "the lane has a fault"
   evacuating      | "nobody may enter during an evacuation"
   too_many_grants | "the lane has too many pending grants"
   queue_full      | "the lane's queue has no room for that many"

@@ -12,6 +12,7 @@ pub fn answer(venue: Venue, query: Query) -> Text {
 
 fn status(lane: Lane) -> Text {
   gate = lane.gate
+  faults = gate.faults.list().map(fault => fault.word()).join(",")
   picture = lane.crowd.blocked_beams().map(is_blocked => if is_blocked { "#" } else { "." })
   fields: List<Text> = [
     "mode={gate.mode.word}",
@@ -19,6 +20,7 @@ fn status(lane: Lane) -> Text {
     "grants={gate.grants.pending()}",
     "walkers={lane.crowd.size()}",
     "beams={picture.join("")}",
+    "faults={if faults.is_empty() { "none" } else { faults }}",
   ]
   "OK {fields.join(" ")}"
 }
@@ -46,6 +48,8 @@ pub fn run(edit venue: Venue, command: Command) -> Text {
     :grant(lane) => return "OK grant={venue.grant(lane)}"
     :set_mode(lane, mode) => venue.set_mode(lane, mode)
     :walk(lane, script, count) => venue.send_walkers(lane, script, count)
+    :break_part(lane, fault) => venue.break_part(lane, fault)
+    :repair(lane) => venue.repair(lane)
     :evacuate => venue.evacuate()
     :all_clear => venue.give_all_clear()
   }

@@ -62,6 +62,9 @@ test "bad arguments are refused" {
     "WALK 1 in bag=19",
     "WALK 1 in tailgate=81",
     "WALK 1 in pair=2",
+    "FAULT 1 beam",
+    "FAULT 1 beam20",
+    "FAULT 1 lamp",
     "STEP 0",
     "STEP 30",
     "STEP 3600020",
@@ -100,7 +103,7 @@ test "someone with no grant waits at the panels, and gives up after ten seconds"
   var venue = Venue(1)
   _ = venue.send("WALK 1 in; STEP 10000")
   expect venue.send("STATUS 1")
-    == "OK mode=in panels=closed grants=0 walkers=1 beams=....####............"
+    == "OK mode=in panels=closed grants=0 walkers=1 beams=....####............ faults=none"
   _ = venue.send("STEP 2000")
   expect venue.status("walkers") == "0"
 }
@@ -260,6 +263,40 @@ test "an open entry lane shuts on someone who walks out, and reports one who out
   expect venue.status("grants") == "1"
 }
 
+// ## Faults
+
+test "a lane with a fault lets nobody through until it's repaired" {
+  var venue = Venue(1)
+  part = each("motor", "beam0", "beam9", "beam19")
+  expect venue.send("MODE 1 both; FAULT 1 {part}; GRANT 1") == "ERR out_of_service"
+  expect venue.status("faults") == part
+  expect venue.play("WALK 1 out; STEP 15000") == "turned_back to=inside"
+  expect venue.play("REPAIR 1; WALK 1 out; STEP 5000")
+    == "repaired, opened, exited inside=0, closed"
+}
+
+test "open panels stay open while a beam beside them has failed" {
+  var venue = Venue(1)
+  beam = each(0..20)
+  _ = venue.send("GRANT 1; STEP 400; FAULT 1 beam{beam}; STEP 20000")
+  expect venue.status("panels") == if 8 <= beam <= 11 { "open" } else { "closed" }
+}
+
+test "a failed motor leaves the panels where they are, and whoever walks in is reported" {
+  var venue = Venue(1)
+  _ = venue.send("GRANT 1; STEP 300; FAULT 1 motor")
+  expect venue.play("WALK 1 in tailgate; STEP 15000") == "tailgater inside=1, unused grant=1"
+  expect venue.status("panels") == "ajar"
+}
+
+test "people and luggage are still counted out past any one failed beam" {
+  var venue = Venue(1)
+  _ = venue.send("FAULT 1 beam{each(0..20)}; EVACUATE")
+  walk = "WALK 1 out count=2 tailgate pace={each("normal", "run")}"
+  _ = venue.send("{walk}; {walk} bag=20; {walk} pair; STEP 12000")
+  expect (venue.totals.exited, venue.totals.luggage, venue.totals.turned_back) == (8, 2, 0)
+}
+
 // ## Evacuation
 
 test "in an evacuation people are counted out through any lane" {
@@ -275,14 +312,15 @@ test "no entry is granted during an evacuation" {
   expect venue.send("ALLCLEAR; GRANT 1") == "OK grant=1"
 }
 
-test "an evacuation opens every lane until the all-clear, whatever its mode" {
+test "an evacuation opens every lane until the all-clear, whatever its faults or mode" {
   var venue = Venue(4)
   _ = venue.send("MODE 2 out; MODE 3 both; MODE 4 closed")
+  _ = venue.send("FAULT 2 beam9; FAULT 4 motor")
   for (lines, phase) in [
     ("EVACUATE; STEP 380", "opening"),
     ("EVACUATE; STEP 20", "open"),
-    ("MODE 1 closed; STEP 60000", "open"),
-    ("ALLCLEAR; STEP 380", "closing"),
+    ("MODE 1 closed; FAULT 1 motor; REPAIR 2; STEP 60000", "open"),
+    ("REPAIR 1; REPAIR 4; ALLCLEAR; STEP 380", "closing"),
     ("STEP 20", "closed"),
   ] {
     expect venue.send(lines) == "OK"

@@ -29,7 +29,8 @@ pub fn Totals.record(edit self, event: Event) {
     :luggage => @luggage += 1
     :granted(_) => @granted += 1
     :unused(_) => @unused += 1
-    :opened | :closed | :reversed | :mode_set(_) | :evacuation | :all_clear => {}
+    :opened | :closed | :reversed => {}
+    :mode_set(_) | :fault(_) | :repaired | :evacuation | :all_clear => {}
   }
 }
 

@@ -12,7 +12,8 @@ pub data Figure {
   crossing: Crossing? = none,
 }
 
-// A case blocks two beams, a person four, and two people who are pressed together eight.
+// A case blocks two beams, a person four, and two people who are pressed together eight. A failed
+// beam can make any of them one wider or narrower.
 table people_in(width: Size) -> Size {
   0..=3 => 0
   4..=6 => 1

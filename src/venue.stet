@@ -3,6 +3,7 @@ import shared_state { SharedState, Visitor }
 import tasks
 import ./crowd { Crowd, Headcount }
 import ./events { Event }
+import ./faults { Fault }
 import ./gate { Gate, Mode }
 import ./journal { Entry, Journal }
 import ./panels { swing_ticks }
@@ -101,6 +102,18 @@ pub fn Venue.grant(edit self, number: Int) -> Size {
 pub fn Venue.send_walkers(edit self, number: Int, script: Script, count: Headcount) {
   index = @index_of(number)
   @lanes[index].crowd.add(script, count)
+}
+
+pub fn Venue.break_part(edit self, number: Int, fault: Fault) {
+  index = @index_of(number)
+  @lanes[index].gate.break_part(fault)
+  @report(number, :fault(fault))
+}
+
+pub fn Venue.repair(edit self, number: Int) {
+  index = @index_of(number)
+  @lanes[index].gate.repair()
+  @report(number, :repaired)
 }
 
 // ## Evacuation
