@@ -45,6 +45,8 @@ pub fn Crowd.tick(edit self, view: View) {
   }
 
   @walkers.retain(walker => not walker.has_left())
+  while @queue.first() is some(script) and script.is_put_off(view) { @queue.pop_front() }
+
   if @queue.first() is some(script) and @may_step_in(script) {
     @walkers.push(Walker(script))
     @queue.pop_front()

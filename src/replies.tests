@@ -329,3 +329,16 @@ test "an evacuation opens every lane until the all-clear, whatever its faults or
 
   expect venue.status("mode", 2) == "out"
 }
+
+test "a queue outside doesn't hold up those who are being evacuated" {
+  var venue = Venue(1)
+  _ = venue.send("WALK 1 in count=500; STEP 2000")
+  expect venue.play("EVACUATE; WALK 1 out; STEP 4000")
+    == "evacuation, opened, turned_back to=outside, exited inside=0"
+}
+
+test "someone who walks in during an evacuation is a tailgater, even if a grant is pending" {
+  var venue = Venue(1)
+  expect venue.play("GRANT 1; EVACUATE; WALK 1 in tailgate; STEP 15000")
+    == "granted grant=1, evacuation, opened, tailgater inside=1, unused grant=1"
+}

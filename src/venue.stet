@@ -25,6 +25,7 @@ fn Lane.tick(edit self, is_evacuating: Bool) -> List<Event> {
     panels: @gate.panels,
     is_entry_green: @gate.is_green(:outside, is_evacuating),
     is_exit_green: @gate.is_green(:inside, is_evacuating),
+    is_evacuating,
   })
 
   // The gate goes second, so that its panels never act on an old reading.

@@ -41,7 +41,12 @@ pub data Stop { at: Place, ticks: Size }
 pub fn Script.following_gap(self) -> Gap { @tailgate_gap else min_gap }
 
 // What a person can see of the gate.
-pub data View { panels: Panels, is_entry_green: Bool, is_exit_green: Bool }
+pub data View { panels: Panels, is_entry_green: Bool, is_exit_green: Bool, is_evacuating: Bool }
+
+// Without this, each person in the queue outside would block the way out until they gave up.
+pub fn Script.is_put_off(self, view: View) -> Bool {
+  view.is_evacuating and @from is :outside and @tailgate_gap is none
+}
 
 // `front` is the point that's furthest into the lane, even while they're backing out.
 pub type Walker {
@@ -111,6 +116,8 @@ pub fn Walker.give_way(edit self) {
 // Takes one tick's step, if the gate allows it. `room` is how far the others let them go, or none
 // if nobody is in the way.
 pub fn Walker.step(edit self, view: View, room: Int?) {
+  if @script.is_put_off(view) and not @has_reached_panels() { @heading = :backing_out }
+
   if @is_at_scripted_stop() {
     @stopped_ticks += 1
   } else if @heading is :onward and @script.turn_at is some(place) and @front >= place {
