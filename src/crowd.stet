@@ -10,8 +10,8 @@ const max_queue = 10_000
 pub type Headcount = Int where 1 <= it <= max_queue
 
 pub type Crowd {
-  walkers: List<Walker> = [],      // those in the lane, who all came from one end, earliest first
-  queue: Queue<Script> = Queue(),  // those who are waiting at either end
+  pub readonly walkers: List<Walker> = [],  // in the lane, all from one end, earliest first
+  queue: Queue<Script> = Queue(),           // waiting at either end
 }
 
 pub fn Crowd.new() -> Crowd { Crowd {} }

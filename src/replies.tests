@@ -195,6 +195,12 @@ test "someone who stands between the panels keeps them open, and keeps the grant
   expect venue.play("STEP 15000") == "closed, admitted grant=1 inside=1, turned_back to=outside"
 }
 
+test "someone who dawdles short of the first beam doesn't keep a grant alive" {
+  var venue = Venue(1)
+  expect venue.play("GRANT 1; WALK 1 in stop=1,11000; STEP 30000")
+    == "granted grant=1, opened, unused grant=1, closed, turned_back to=outside"
+}
+
 test "someone who starts to leave and turns back is still inside" {
   var venue = Venue(1)
   _ = venue.send("MODE 1 both; GRANT 1; WALK 1 in; STEP 5000")
@@ -295,6 +301,14 @@ test "people and luggage are still counted out past any one failed beam" {
   walk = "WALK 1 out count=2 tailgate pace={each("normal", "run")}"
   _ = venue.send("{walk}; {walk} bag=20; {walk} pair; STEP 12000")
   expect (venue.totals.exited, venue.totals.luggage, venue.totals.turned_back) == (8, 2, 0)
+}
+
+test "a lane isn't jammed for good when two failed beams make it shut out someone's luggage" {
+  var venue = Venue(1)
+  _ = venue.send("GRANT 1; WALK 1 in bag=51; STEP 1000; FAULT 1 beam0; FAULT 1 beam1; STEP 2000")
+  expect venue.status("panels") == "closed" and venue.status("beams") == "......##......####.."
+  expect venue.play("REPAIR 1; STEP 11000").contains("admitted grant=1 inside=1")
+  expect venue.status("walkers") == "0"
 }
 
 // ## Evacuation

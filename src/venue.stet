@@ -26,6 +26,7 @@ fn Lane.tick(edit self, is_evacuating: Bool) -> List<Event> {
     is_entry_green: @gate.is_green(:outside, is_evacuating),
     is_exit_green: @gate.is_green(:inside, is_evacuating),
     is_evacuating,
+    is_in_service: @gate.faults.is_empty(),
   })
 
   // The gate goes second, so that its panels never act on an old reading.

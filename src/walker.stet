@@ -41,7 +41,13 @@ pub data Stop { at: Place, ticks: Size }
 pub fn Script.following_gap(self) -> Gap { @tailgate_gap else min_gap }
 
 // What a person can see of the gate.
-pub data View { panels: Panels, is_entry_green: Bool, is_exit_green: Bool, is_evacuating: Bool }
+pub data View {
+  panels: Panels,
+  is_entry_green: Bool,
+  is_exit_green: Bool,
+  is_evacuating: Bool,
+  is_in_service: Bool,
+}
 
 // Without this, each person in the queue outside would block the way out until they gave up.
 pub fn Script.is_put_off(self, view: View) -> Bool {
@@ -61,6 +67,7 @@ pub type Heading =
   | onward
   | backing_out
   | giving_way  // backing out to let someone else do so, and will then try again
+  | led_away    // taken out of the lane by a steward
 
 // The part of the lane that a body takes up, from `rear` to just short of `front`.
 data Body { rear: Int, front: Int }
@@ -101,7 +108,11 @@ pub fn Walker.rear(self) -> Int { (@bag() else @person()).rear }
 pub fn Walker.has_reached_panels(self) -> Bool { @front > swing_start }
 
 pub fn Walker.has_left(self) -> Bool {
-  if @heading is :onward { @rear() >= lane_length } else { @front <= 0 }
+  match @heading {
+    :onward => @rear() >= lane_length
+    :backing_out | :giving_way => @front <= 0
+    :led_away => true
+  }
 }
 
 pub fn Walker.block_beams(self, edit blocked: Beams) {
@@ -137,10 +148,18 @@ fn Walker.walk(edit self, view: View, room: Int?) {
   distance = if @heading is :onward { stride } else { -stride }
   if not @is_stopped_by_gate(view, distance) {
     @front += distance
+    @waited_ticks = 0
   } else if not @has_reached_panels() {
-    @waited_ticks += 1
-    if @waited_ticks >= patience_ticks { @heading = :backing_out }
+    @wait(:backing_out)
+  } else if view.is_in_service {
+    // A gate that misread them while several beams were out may keep them shut in after its repair.
+    @wait(:led_away)
   }
+}
+
+fn Walker.wait(edit self, when_patience_ends: Heading) {
+  @waited_ticks += 1
+  if @waited_ticks >= patience_ticks { @heading = when_patience_ends }
 }
 
 fn Walker.is_stopped_by_gate(self, view: View, distance: Int) -> Bool {

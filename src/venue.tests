@@ -1,0 +1,173 @@
+// Plays generated crowds and orders at one lane, and compares what the gate reports, from its beams
+// alone, with where the people really went.
+import ./beams { Beam, Side }
+import ./walker { Gap, Pace, Place, Stop, lane_length }
+
+// Waits and stops are short, so that a run is cheap and people meet each other.
+type Action =
+  | grant
+  | walk(Person)
+  | set_mode(Mode)
+  | break_part(Fault)
+  | repair
+  | set_evacuating(Bool)
+
+data Person {
+  from: Side,
+  pace: Pace,
+  is_pair: Bool,
+  bag_gap: Gap?,
+  tailgate_gap: Gap?,
+  stop: (Place, u8)?,
+  turn_at: Place?,
+}
+
+fn Person.script(self) -> Script {
+  Person { from, pace, is_pair, bag_gap, tailgate_gap, turn_at, .. } = self
+  stop = @stop.map(((at, ticks)) => Stop { at, ticks })
+  Script { from, pace, is_pair, bag_gap, tailgate_gap, stop, turn_at }
+}
+
+data Traffic { people_in: Int = 0, people_out: Int = 0, bags: Int = 0 }
+
+type Trial {
+  lane: Lane = Lane {},
+  is_evacuating: Bool = false,
+  renews_grants: Bool = false,
+  real: Traffic = Traffic {},
+  reported: Traffic = Traffic {},
+  open_grants: Set<Int> = Set(),
+  tailgaters: Int = 0,
+}
+
+fn Trial.act(edit self, action: Action) {
+  match action {
+    :grant => @open_grants.add(@lane.gate.grant(@is_evacuating) catch _ { return })
+    :walk(person) => @lane.crowd.add(person.script(), 1)
+    :set_mode(mode) => @lane.gate.set_mode(mode)
+    :break_part(fault) => @lane.gate.break_part(fault)
+    :repair => @lane.gate.repair()
+    :set_evacuating(is_on) => @is_evacuating = is_on
+  }
+}
+
+// Returns the walker who is within a stride of the far end. No two can be, in successive ticks.
+fn Trial.about_to_pass(self) -> Script? {
+  leader = try @lane.crowd.walkers.first()
+  if leader.rear() >= lane_length - Pace.run.stride { leader.script } else { none }
+}
+
+fn Trial.tick(edit self) {
+  (was_open_by, leaving) = (@lane.gate.panels.opening, @about_to_pass())
+  for event in @lane.tick(@is_evacuating) { @note(event) }
+
+  if leaving is some(script) and @about_to_pass() is none {
+    people = if script.is_pair { 2 } else { 1 }
+    if script.from is :outside { @real.people_in += people } else { @real.people_out += people }
+    if script.bag_gap is not none { @real.bags += 1 }
+  }
+
+  // The panels don't close on anyone, and nobody walks through closed ones.
+  if @lane.crowd.blocked_beams()[8..12].has(true) {
+    expect @lane.gate.panels.opening >= max(was_open_by, swing_ticks / 2)
+  }
+}
+
+fn Trial.note(edit self, event: Event) {
+  // Each grant is reported once: as used, or as unused.
+  if event is :passage(:admitted(grant)) | :unused(grant) {
+    expect @open_grants.has(grant)
+    @open_grants.swap_remove(grant)
+  }
+
+  // People who dawdle short of the first beam can let a grant lapse.
+  if event is :unused(_) and @renews_grants and @lane.crowd.size() > 0 {
+    expect not @lane.crowd.blocked_beams().has(true)
+    @act(:grant)
+  }
+
+  if event is :passage(:tailgater) { @tailgaters += 1 }
+  match event {
+    :passage(:admitted(_)) | :passage(:tailgater) => @reported.people_in += 1
+    :passage(:exited) | :passage(:wrong_way) => @reported.people_out += 1
+    :luggage => @reported.bags += 1
+    else => {}
+  }
+}
+
+fn Trial.play(edit self, action: Action, then_ticks: u8) {
+  @act(action)
+  for _ in 0..then_ticks { @tick() }
+}
+
+// Once the lane is repaired, nobody may be stuck in it, and no grant may be left hanging.
+fn Trial.finish(edit self) {
+  @act(:repair)
+  var quiet_ticks = 0
+  while @lane.crowd.size() > 0 or not @open_grants.is_empty() {
+    before = @lane.crowd.size()
+    @tick()
+    quiet_ticks = if @lane.crowd.size() < before { 0 } else { quiet_ticks + 1 }
+    expect quiet_ticks * ms_per_tick < 60_000
+  }
+}
+
+test "a gate with at most one failed beam counts exactly who and what went through" (
+  steps: List<(Action, u8)>,
+) {
+  var trial = Trial {}
+  for (action, ticks) in steps {
+    if action is :break_part(:beam(_)) { trial.act(:repair) }
+    trial.play(action, ticks)
+  }
+
+  trial.finish()
+  expect trial.reported == trial.real
+}
+
+test "with any faults, the panels hit nobody and each grant is reported once" (
+  steps: List<(Person, u8, List<Beam>, Action, u8)>,
+) {
+  var trial = Trial {}
+  for (person, head_start, failures, action, ticks) in steps {
+    trial.act(:repair)
+    trial.act(:grant)
+    trial.play(:walk(person), head_start)
+    for beam in failures { trial.act(:break_part(:beam(beam))) }
+    trial.play(action, ticks)
+  }
+
+  trial.finish()
+}
+
+test "in a dense crowd with a grant each, all who don't turn back get in, and none is accused" (
+  people: List<Person>,
+) {
+  var trial = Trial { renews_grants: true }, expected = 0
+  trial.act(:set_mode(:both))
+  for person in people {
+    size = if person.is_pair { 2 } else { 1 }
+    for _ in 0..size { trial.act(:grant) }
+    trial.act(:walk(person))
+    if person.from is :outside and person.turn_at is none { expected += size }
+  }
+
+  trial.finish()
+  expect trial.reported == trial.real
+  expect (trial.reported.people_in, trial.tailgaters) == (expected, 0)
+}
+
+test "a dense crowd is counted exactly while one beam after another fails" (
+  people: List<Person>,
+  failures: List<(Beam, u8)>,
+) {
+  var trial = Trial { is_evacuating: true }
+  for person in people { trial.act(:walk(person)) }
+  for (beam, ticks) in failures {
+    trial.act(:repair)
+    trial.play(:break_part(:beam(beam)), ticks)
+  }
+
+  trial.finish()
+  expect trial.reported == trial.real
+}
