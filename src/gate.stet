@@ -3,9 +3,9 @@ import ./beams { Beams, Side }
 import ./events { Event, Passage }
 import ./faults { Fault, Faults }
 import ./grants { Grants }
-import ./panels { Motion, Panels }
+import ./panels { Motion, Panels, swing_ticks }
 import ./refusal { Refusal }
-import ./tracker { Crossing, Figure }
+import ./tracker { Crossing, Figure, held_by }
 
 // The directions in which a lane may be used.
 pub table Mode | word: Str | allows_entry: Bool | allows_exit: Bool {
@@ -22,6 +22,8 @@ pub type Gate {
   pub readonly faults: Faults = Faults {},
   figures: List<Figure> = [],
 }
+  // A grant is only ever set aside for someone who is still in the lane.
+  claim @grants.held == held_by(@figures)
 
 pub fn Gate.new() -> Gate { Gate {} }
 
@@ -53,20 +55,56 @@ pub fn Gate.is_green(self, from: Side, is_evacuating: Bool) -> Bool {
   }
 }
 
-// Runs the gate for one tick, and adds what happened to `events`.
-pub fn Gate.tick(edit self, blocked: Beams, is_evacuating: Bool, edit events: List<Event>) {
-  shadows = beams.shadows(beams.bridge(blocked, @faults.failed_beams))
-  for figure in tracker.follow(edit @figures, shadows) { settle(figure, edit @grants, edit events) }
-
-  @judge_arrivals(is_evacuating)
-  if @figures.is_empty() {
-    for grant in @grants.idle() { events.push(:unused(grant)) }
+// Runs the gate for one tick, and returns what happened.
+pub fn Gate.tick(edit self, blocked: Beams, is_evacuating: Bool) -> List<Event> {
+  // **Safety.** The panels don't move toward closed while a beam beside them is blocked or failed.
+  claim every beam in 8..=11 {
+    if blocked[beam] or @faults.failed_beams[beam] { @panels.opening >= old @panels.opening }
   }
 
-  @move_panels(@choose_motion(blocked, is_evacuating), edit events)
+  // **One grant, one passage.** Each admission spends a grant, and nothing else does.
+  claim admissions(result) == @grants.spent - old @grants.spent
+  claim lapses(result) == @grants.lapsed - old @grants.lapsed
+
+  claim if is_evacuating { @panels.opening == min(old @panels.opening + 1, swing_ticks) }
+
+  var events = @follow_figures(blocked)
+  @judge_arrivals(is_evacuating)
+  events.append(@lapse_grants())
+  events.append(@move_panels(@choose_motion(blocked, is_evacuating)))
+  events
+}
+
+spec fn admissions(events: [Event]) -> Int {
+  events.count(event => event is :passage(:admitted(_)))
+}
+
+spec fn lapses(events: [Event]) -> Int { events.count(event => event is :unused(_)) }
+
+fn Gate.lapse_grants(edit self) -> List<Event> {
+  claim admissions(result) == 0 and lapses(result) == @grants.lapsed - old @grants.lapsed
+
+  if not @figures.is_empty() { return [] }
+  @grants.idle().map(grant => Event.unused(grant))
 }
 
 // ## Passages
+
+fn Gate.follow_figures(edit self, blocked: Beams) -> List<Event> {
+  claim admissions(result) == @grants.spent - old @grants.spent and lapses(result) == 0
+
+  shadows = beams.shadows(beams.bridge(blocked, @faults.failed_beams))
+  gone = tracker.follow(edit @figures, shadows)
+  var events = List<Event>()
+  for index, figure in gone {
+    invariant @grants.held == held_by(@figures) + held_by(gone) - held_by(gone[..index])
+    invariant admissions(events) == @grants.spent - old @grants.spent and lapses(events) == 0
+
+    events.append(settle(figure, edit @grants))
+  }
+
+  events
+}
 
 // Permission is decided at the panels, and not at the far end. Otherwise a tailgater could take a
 // grant that was issued, after they slipped through, for the next person.
@@ -86,16 +124,32 @@ fn Gate.judge_arrivals(edit self, is_evacuating: Bool) {
 }
 
 // Reports a figure that has left the lane, and spends or releases the grants that it held.
-fn settle(figure: Figure, edit grants: Grants, edit events: List<Event>) {
+fn settle(figure: Figure, edit grants: Grants) -> List<Event> {
+  // **Backing out.** Whatever leaves by the end at which it came in makes no passage, and the
+  // grants that it held can be used again.
+  claim if figure.shadow.nearer_end() == figure.from {
+    grants.available() == old grants.available() + figure.grants_held()
+      and result.all(event => event is :turned_back(_))
+  }
+
+  claim grants.held == old grants.held - figure.grants_held()
+  claim admissions(result) == grants.spent - old grants.spent and lapses(result) == 0
+
   if figure.is_on_far_side() and figure.crossing is some(crossing) {
-    if crossing.people == 0 { events.push(:luggage) }
+    if crossing.people == 0 { return [:luggage] }
+    var events = List<Event>()
     for person in 0..crossing.people {
+      invariant admissions(events) == grants.spent - old grants.spent and lapses(events) == 0
+      invariant grants.held == old grants.held - min(person, figure.grants_held())
+
       events.push(:passage(pass(figure.from, person < crossing.permitted, edit grants)))
     }
-  } else {
-    grants.release(figure.grants_held())
-    for _ in 0..figure.people() { events.push(:turned_back(figure.from)) }
+
+    return events
   }
+
+  grants.release(figure.grants_held())
+  List.filled(figure.people(), Event.turned_back(figure.from))
 }
 
 fn pass(from: Side, is_permitted: Bool, edit grants: Grants) -> Passage {
@@ -112,8 +166,7 @@ fn Gate.choose_motion(self, blocked: Beams, is_evacuating: Bool) -> Motion {
   if is_evacuating { return :open }
   if @faults.has_motor_failed { return :stay }
 
-  // A failed beam counts as blocked. Panels that are already shut can't hit anyone, so they stay
-  // so.
+  // A failed beam counts as blocked. Panels that are already shut can't hit anyone.
   is_obstructed = beams.any_beside_panels(blocked) or beams.any_beside_panels(@faults.failed_beams)
   if is_obstructed and @panels.phase() is not :closed { return :open }
 
@@ -133,14 +186,16 @@ fn Gate.next_at_panels(self) -> Figure? {
   @figures.filter(figure => figure.crossing is none).max_by(figure => figure.progress())
 }
 
-fn Gate.move_panels(edit self, motion: Motion, edit events: List<Event>) {
+fn Gate.move_panels(edit self, motion: Motion) -> List<Event> {
+  claim admissions(result) == 0 and lapses(result) == 0
+
   before = @panels.phase()
   @panels.swing(motion)
-  if @panels.phase() == before { return }
+  after = @panels.phase()
+
+  var events = List<Event>()
   if before is :closing and motion is :open { events.push(:reversed) }
-  match @panels.phase() {
-    :open => events.push(:opened)
-    :closed => events.push(:closed)
-    :opening | :closing | :ajar => {}
-  }
+  if after != before and after is :open { events.push(:opened) }
+  if after != before and after is :closed { events.push(:closed) }
+  events
 }

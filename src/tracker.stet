@@ -34,14 +34,20 @@ pub fn Figure.grants_held(self) -> Size {
   if @from is :outside and @crossing is some(crossing) { crossing.permitted } else { 0 }
 }
 
+pub spec fn held_by(figures: [Figure]) -> Int { figures.sum(figure => figure.grants_held()) }
+
 // For a figure that's gone, this tells a passage from backing out.
 pub fn Figure.is_on_far_side(self) -> Bool { @shadow.nearer_end() != @from }
 
 // Moves each figure to its shadow in a new reading, and adds a figure for each shadow that's new.
 // Removes and returns those that cast a shadow no more.
 pub fn follow(edit figures: List<Figure>, shadows: [Shadow]) -> List<Figure> {
+  claim held_by(figures) + held_by(result) == held_by(old figures)
+
   var present = List<Figure>(), gone = List<Figure>()
-  for figure in figures {
+  for index, figure in figures {
+    invariant held_by(present) + held_by(gone) == held_by(figures[..index])
+
     if successor(figure.shadow, figures, shadows) is some(shadow) {
       present.push(Figure { ..figure, shadow, widest: max(figure.widest, shadow.width()) })
     } else {
@@ -50,6 +56,8 @@ pub fn follow(edit figures: List<Figure>, shadows: [Shadow]) -> List<Figure> {
   }
 
   for shadow in shadows {
+    invariant held_by(present) + held_by(gone) == held_by(figures)
+
     if not present.any(figure => figure.shadow == shadow) {
       present.push(Figure { from: shadow.nearer_end(), shadow, widest: shadow.width() })
     }

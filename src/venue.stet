@@ -1,6 +1,7 @@
 // The row of lanes, which is the state that all connections share. Nothing here waits.
 import shared_state { SharedState, Visitor }
 import tasks
+import ./beams
 import ./crowd { Crowd, Headcount }
 import ./events { Event }
 import ./faults { Fault }
@@ -21,6 +22,11 @@ pub shared port Shared = SharedState<Venue>
 pub data Lane { gate: Gate = Gate(), crowd: Crowd = Crowd() }
 
 fn Lane.tick(edit self, is_evacuating: Bool) -> List<Event> {
+  // The panels don't close on anyone, even one who stepped between them in this very tick.
+  claim if beams.any_beside_panels(@crowd.blocked_beams()) {
+    @gate.panels.opening >= old @gate.panels.opening
+  }
+
   @crowd.tick(View {
     panels: @gate.panels,
     is_entry_green: @gate.is_green(:outside, is_evacuating),
@@ -30,9 +36,7 @@ fn Lane.tick(edit self, is_evacuating: Bool) -> List<Event> {
   })
 
   // The gate goes second, so that its panels never act on an old reading.
-  var events = List<Event>()
-  @gate.tick(@crowd.blocked_beams(), is_evacuating, edit events)
-  events
+  @gate.tick(@crowd.blocked_beams(), is_evacuating)
 }
 
 pub type Venue {
@@ -46,6 +50,10 @@ pub type Venue {
   // and stays so while it stands.
   claim if @evacuating_since is some(since) {
     every lane in @lanes { lane.gate.panels.opening >= min(@now - since, swing_ticks) }
+  }
+  // Only the all-clear ends it.
+  claim every method except [give_all_clear] {
+    if old @evacuating_since is not none { @evacuating_since == old @evacuating_since }
   }
 
 pub fn Venue.new(lane_count: LaneCount) -> Venue {
