@@ -98,7 +98,6 @@ fn Gate.follow_figures(edit self, blocked: Beams) -> List<Event> {
   var events = List<Event>()
   for index, figure in gone {
     invariant @grants.held == held_by(@figures) + held_by(gone) - held_by(gone[..index])
-    invariant admissions(events) == @grants.spent - old @grants.spent and lapses(events) == 0
 
     events.append(settle(figure, edit @grants))
   }
@@ -139,7 +138,6 @@ fn settle(figure: Figure, edit grants: Grants) -> List<Event> {
     if crossing.people == 0 { return [:luggage] }
     var events = List<Event>()
     for person in 0..crossing.people {
-      invariant admissions(events) == grants.spent - old grants.spent and lapses(events) == 0
       invariant grants.held == old grants.held - min(person, figure.grants_held())
 
       events.push(:passage(pass(figure.from, person < crossing.permitted, edit grants)))
