@@ -105,3 +105,11 @@ test "a long history arrives whole and in order" {
     expect send("b", "WATCH 1\n") == "{expected}OK next=1\n"
   })
 }
+
+test "a watcher that stops reading holds up nobody" {
+  with_manual_clock(() => {
+    expect send("stalled", "WATCH\n") == "OK next=1\n"
+    expect send("a", "MODE 1 in\n".repeat(4000)) == "OK\n".repeat(4000)
+    expect send("a", "EVACUATE\nSTEP 400\nSTATUS 1\n").words().has("panels=open")
+  })
+}

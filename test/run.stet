@@ -1,20 +1,64 @@
-// Checks the built server over real sockets.
+// Runs the built server at its limits, over real sockets: 100 lanes, each with a full queue and all
+// the grants that it can hold, for the longest step.
 import exec
 import net
 import settings
+import tasks
 import unix
+import server/listener
+
+const lane_count = 100
+
+// Sends a request `times` times on a new connection, and returns the last reply.
+fn ask(port: net.Port, request: Str, times: Size = 1) -> Text {
+  socket = net.connect("127.0.0.1", port)
+  var connection = listener.wrap_outgoing(socket.id(), 120s), reply = ""
+  connection.send("{request}\n".repeat(times))
+  for _ in 0..times {
+    reply = connection.read_line(1024).utf8_lossy()
+    if not reply.starts_with("OK") { panic("{request} got {reply}") }
+  }
+
+  reply
+}
+
+fn expect_fields(reply: Str, fields: Str) {
+  if not fields.words().all(field => reply.words().has(field)) { panic("{reply} lacks {fields}") }
+}
+
+fn rehearse(port: net.Port) {
+  tasks.each_index(lane_count, index => {
+    _ = ask(port, "GRANT {index + 1}", times: 1000)
+    _ = ask(port, "WALK {index + 1} in count=10000 bag")
+  })
+
+  _ = ask(port, "STEP 3600000")
+  expect_fields(
+    ask(port, "TOTALS"),
+    "inside=100000 admitted=100000 tailgaters=0 unused=0 luggage=100000",
+  )
+
+  _ = ask(port, "EVACUATE")
+  _ = ask(port, "STEP 2000")
+  tasks.each_index(lane_count, index => {
+    expect_fields(ask(port, "STATUS {index + 1}"), "panels=open walkers=0")
+    _ = ask(port, "WALK {index + 1} out count=1000 pace=run")
+  })
+
+  _ = ask(port, "STEP 360000")
+  expect_fields(ask(port, "TOTALS"), "inside=0 exited=100000 wrong_way=0")
+}
 
 fn main() {
   program = Env.get("PROGRAM") else panic("PROGRAM isn't set")
   port = settings.port("PORT") else panic("PORT isn't set")
-  command = exec.any_program(program, ["--port", "{port}"])
+  command =
+    exec.any_program(program, ["--port", "{port}", "--lanes", "{lane_count}", "--clock", "manual"])
   :started(server) = exec.start(command, exec.Start { output: :pipe, error: :inherit })
     else panic("the server didn't start")
   if Exec.stream(server, :output)?.next() is none { panic("the server didn't start") }
 
-  client = net.connect("127.0.0.1", port)
-  client.add("MODE 1 both\n".bytes)
-  if (client.next() else []).utf8_lossy() != "OK\n" { panic("wrong reply") }
+  rehearse(port)
 
   // On Windows, :term is a kill.
   stopped = exec.stop(server, :term, 10s)
