@@ -5,7 +5,8 @@ SPEC.md is a short brief. These are the answers that the program gives until the
 - **Does leaving need a grant?** No. The spec only grants entries, so a lane that's set to `out` or `both` lets anyone out.
 - **Whose is a grant?** The lane's. Beams can't tell who is who, so the oldest grant goes to the next person who reaches the panels, even one who was scripted as a tailgater.
 - **Does a tailgater count as inside?** Yes, since that number matters most in an evacuation. They're reported apart from the passages that grants admit.
-- **Which faults are there?** A failed beam and a failed motor. Callers cause them, and the gate knows of them at once, as if by a self-test.
+- **What if more people leave than came in?** The number inside stays at 0, since they were never counted in. Their exits are still reported.
+- **Which faults are there?** A failed beam and a failed motor. Callers cause them, and the gate knows of them at once, as if by a self-test. It counts rightly past one failed beam. With more in one lane it may misread people, so rules 2, 5 and 6 then hold only for what it saw.
 - **Should anything survive a restart, or need a sign-in?** No. It's a rehearsal, so it starts empty each time, and listens only on the loopback address.
 
 ## Rules that must always hold
@@ -15,3 +16,14 @@ SPEC.md is a short brief. These are the answers that the program gives until the
 4. An evacuation order opens every lane, whatever its faults or mode, and keeps it open until the all-clear.
 5. Everyone who gets through without permission is reported, and luggage is never taken for a person.
 6. The number inside goes up by one for each person who comes in, and down by one for each who leaves.
+
+## Other rules
+- Permission is decided as someone reaches the panels. A later grant, change of mode, fault or evacuation doesn't alter it.
+- A lane refuses new grants while it has a fault, isn't set for entry or is being evacuated. Those that it has stay pending, and lapse as usual.
+- A failed motor leaves the panels where they are. An evacuation opens them by their springs, and they then stay open until it's repaired.
+- A failed beam beside the panels keeps them open if they aren't shut, but doesn't open them if they are.
+- In an evacuation, people who were to enter back out or leave the queue, unless they've reached the panels or are scripted as tailgaters. Those who never stepped in aren't reported.
+- A lane is single file. People from the other end wait until it's empty, and those behind someone who backs out give way and then try again. The gate reports each of them as turning back.
+- Someone who backs out before they block four beams can't be told from luggage, and isn't reported.
+- Someone who is shut in by a fault waits for the repair. If they're still shut in 10 s after it, a steward leads them away, and they're counted by the side that they stood on.
+- A connection that isn't watching is closed after an hour of silence.

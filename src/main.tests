@@ -113,3 +113,38 @@ test "a watcher that stops reading holds up nobody" {
     expect send("a", "EVACUATE\nSTEP 400\nSTATUS 1\n").words().has("panels=open")
   })
 }
+
+// ## A whole session
+
+test "the example in README.md" {
+  with_manual_clock(() => {
+    requests = """
+      WATCH
+      GRANT 1
+      WALK 1 in turn=120
+      WALK 1 in bag
+      WALK 1 in tailgate
+      STEP 10000
+      STATUS 1
+      TOTALS
+      """
+    expected = """
+      OK next=1
+      EVENT 1 time=0 lane=1 granted grant=1
+      OK grant=1
+      OK
+      OK
+      OK
+      EVENT 2 time=400 lane=1 opened
+      EVENT 3 time=2400 lane=1 turned_back to=outside
+      EVENT 4 time=4800 lane=1 admitted grant=1 inside=1
+      EVENT 5 time=5300 lane=1 luggage
+      EVENT 6 time=5900 lane=1 tailgater inside=2
+      EVENT 7 time=6280 lane=1 closed
+      OK time=10000
+      OK mode=in panels=closed grants=0 walkers=0 beams=.................... faults=none
+      OK inside=2 admitted=1 tailgaters=1 exited=0 wrong_way=0 turned_back=1 granted=1 unused=0 luggage=1 evacuating=false time=10000
+      """
+    expect send("a", "{requests}\n") == "{expected}\n"
+  })
+}
