@@ -89,6 +89,6 @@ These hold for any readings of the beams, and any faults.
 ## What's only tested
 - That the gate reads the beams rightly: who went through, who backed out, and what was luggage. Generated crowds are compared with where the people really went, and the counts have to match exactly with up to one failed beam in the lane. With more, it may miscount.
 - When the panels open and close otherwise, when grants lapse, and that no lane jams for good.
-- The protocol, the delivery of events, keeping up with the real clock, and callers who act at once. A script fills and evacuates a stadium of 100,000 through the built server.
+- The protocol, that each of a gate's reports reaches the totals and the watchers, keeping up with the real clock, and callers who act at once. A script fills and evacuates a stadium of 100,000 through the built server.
 
 Indexes and arithmetic that aren't proved safe are checked at run time.
