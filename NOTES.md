@@ -19,11 +19,12 @@ SPEC.md is a short brief. These are the answers that the program gives until the
 
 ## Other rules
 - Permission is decided as someone reaches the panels. A later grant, change of mode, fault or evacuation doesn't alter it.
+- A failed beam is read as the next one toward the panels. So if the first beam beside them has failed, permission is decided 10 cm later, and someone who is leaving and is caught there by the all-clear is reported as going the wrong way.
 - A lane refuses new grants while it has a fault, isn't set for entry or is being evacuated. Those that it has stay pending, and lapse as usual.
 - A failed motor leaves the panels where they are. An evacuation opens them by their springs, and they then stay open until it's repaired.
 - A failed beam beside the panels keeps them open if they aren't shut, but doesn't open them if they are.
 - In an evacuation, people who were to enter back out or leave the queue, unless they've reached the panels or are scripted as tailgaters. Those who never stepped in aren't reported.
 - A lane is single file. People from the other end wait until it's empty, and those behind someone who backs out give way and then try again. The gate reports each of them as turning back.
-- Someone who backs out before they block four beams can't be told from luggage, and isn't reported.
+- Someone who backs out before they block four beams can't be told from luggage, and isn't reported. A pair that does so before it blocks seven is reported as one person. A failed beam can move either limit by one.
 - Someone who is shut in by a fault waits for the repair. If they're still shut in 10 s after it, a steward leads them away, and they're counted by the side that they stood on.
 - A connection that isn't watching is closed after an hour of silence.

@@ -2,6 +2,7 @@
 // alone, with where the people really went.
 import ./beams { Beam, Side }
 import ./walker { Gap, Pace, Place, Stop, lane_length }
+import ./witness { Witness }
 
 // Waits and stops are short, so that a run is cheap and people meet each other.
 type Action =
@@ -32,6 +33,7 @@ data Traffic { people_in: Int = 0, people_out: Int = 0, bags: Int = 0 }
 
 type Trial {
   lane: Lane = Lane {},
+  witness: Witness? = Witness(),  // none if several beams may be out at once
   is_evacuating: Bool = false,
   renews_grants: Bool = false,
   real: Traffic = Traffic {},
@@ -41,6 +43,16 @@ type Trial {
 }
 
 fn Trial.act(edit self, action: Action) {
+  if edit @witness is some(witness) {
+    match action {
+      :grant => _ = witness.grant(@is_evacuating) catch _ {}
+      :set_mode(mode) => witness.set_mode(mode)
+      :break_part(fault) => witness.break_part(fault)
+      :repair => witness.repair()
+      :walk(_) | :set_evacuating(_) => {}
+    }
+  }
+
   match action {
     :grant => @open_grants.add(@lane.gate.grant(@is_evacuating) catch _ { return })
     :walk(person) => @lane.crowd.add(person.script(), 1)
@@ -59,7 +71,12 @@ fn Trial.about_to_pass(self) -> Script? {
 
 fn Trial.tick(edit self) {
   (was_open_by, leaving) = (@lane.gate.panels.opening, @about_to_pass())
-  for event in @lane.tick(@is_evacuating) { @note(event) }
+  reported = @lane.tick(@is_evacuating)
+  if edit @witness is some(witness) {
+    expect reported == witness.tick(@lane.crowd.walkers, @lane.gate.panels.opening, @is_evacuating)
+  }
+
+  for event in reported { @note(event) }
 
   if leaving is some(script) and @about_to_pass() is none {
     people = if script.is_pair { 2 } else { 1 }
@@ -125,10 +142,30 @@ test "a gate with at most one failed beam counts exactly who and what went throu
   expect trial.reported == trial.real
 }
 
+// The lane is two-way and in service more often here than above, and most people follow closely, so
+// that many get through without permission and orders catch them on the way.
+test "a crowd with too few grants is reported as it really went, whatever is ordered meanwhile" (
+  groups: List<(Person, Gap, Person, Bool, u8, Action, u8)>,
+) {
+  var trial = Trial {}
+  for (leader, gap, follower, has_grant, head_start, action, ticks) in groups {
+    trial.act(:repair)
+    trial.act(:set_evacuating(false))
+    trial.act(:set_mode(:both))
+    if has_grant { trial.act(:grant) }
+    trial.act(:walk(leader))
+    trial.play(:walk(Person { ..follower, from: leader.from, tailgate_gap: gap }), head_start)
+    trial.play(action, ticks)
+  }
+
+  trial.finish()
+  expect trial.reported == trial.real
+}
+
 test "with any faults, the panels hit nobody and each grant is reported once" (
   steps: List<(Person, u8, List<Beam>, Action, u8)>,
 ) {
-  var trial = Trial {}
+  var trial = Trial { witness: none }
   for (person, head_start, failures, action, ticks) in steps {
     trial.act(:repair)
     trial.act(:grant)

@@ -1,0 +1,229 @@
+// A model of one lane, for tests. A witness knows what a gate can't: who is a person, a pair or a
+// case, and where each of them really is. From that and the rules in README.md and NOTES.md, it
+// says exactly what the gate has to report in each tick. It calls none of the gate's code.
+import ./beams { Beam, Side }
+import ./events { Event, Passage }
+import ./faults { Fault }
+import ./gate { Mode }
+import ./refusal { Refusal }
+import ./walker { Heading, Script, Walker }
+
+const fully_open = 20
+const grant_lifetime_ticks = 500
+const longest_stride = 6
+
+// The first beam beside the panels, as it's met from either end, and how far in it stands.
+const panel_beam = 8
+const panel_beam_cm = 85
+
+// One person's or one pair's time in the lane.
+data Visit {
+  script: Script,
+  front: Int = 0,
+  heading: Heading = :onward,
+  widest: Int = 0,
+  permitted: Int? = none,  // how many of them may pass, once they've reached the panels
+  is_reported: Bool = false,
+  is_bag_reported: Bool = false,
+  has_left: Bool = false,
+}
+
+data Grant { number: Int, empty_ticks: Int = 0 }
+
+pub type Witness {
+  mode: Mode = :entry,
+  has_motor_failed: Bool = false,
+  failed_beam: Beam? = none,
+  issued: Int = 0,
+  grants: List<Grant> = [],  // those that are pending, oldest first
+  visits: List<Visit> = [],
+  opening: Int = 0,
+  is_closing: Bool = false,
+}
+
+pub fn Witness.new() -> Witness { Witness {} }
+
+// ## Orders
+
+pub fn Witness.set_mode(edit self, mode: Mode) { @mode = mode }
+
+// The witness only answers for a lane with at most one failed beam.
+pub fn Witness.break_part(edit self, fault: Fault) {
+  match fault {
+    :motor => @has_motor_failed = true
+    :beam(beam) => {
+      expect @failed_beam is none
+      @failed_beam = beam
+    }
+  }
+}
+
+pub fn Witness.repair(edit self) { (@has_motor_failed, @failed_beam) = (false, none) }
+
+// Returns the number that the grant must get, or fails as the gate must.
+pub fn Witness.grant(edit self, is_evacuating: Bool) -> Int {
+  if is_evacuating { fail Refusal.evacuating }
+  if @has_fault() { fail Refusal.out_of_service }
+  if @mode is :exit | :closed { fail Refusal.no_entry }
+  if @grants.size == 1000 { fail Refusal.too_many_grants }
+  @issued += 1
+  @grants.push(Grant { number: @issued })
+  @issued
+}
+
+fn Witness.has_fault(self) -> Bool { @has_motor_failed or @failed_beam is not none }
+
+// ## Ticks
+
+// Looks at the lane after a tick, and returns what the gate must have reported in it.
+pub fn Witness.tick(
+  edit self,
+  walkers: [Walker],
+  opening: Int,
+  is_evacuating: Bool,
+) -> List<Event> {
+  @follow(walkers, is_evacuating)
+  var events = List<Event>(), is_empty = true
+  for index in 0..@visits.size {
+    var visit = @visits[index]
+    if @observe(edit visit, edit events, is_evacuating) { is_empty = false }
+    @visits[index] = visit
+  }
+
+  @visits.retain(visit => not visit.has_left)
+  if is_empty { events.append(@age_grants()) }
+  events + @watch_panels(opening, is_evacuating)
+}
+
+// Moves each visit to where its walker now is, and starts one for whoever has stepped in.
+fn Witness.follow(edit self, walkers: [Walker], is_evacuating: Bool) {
+  var matched = 0
+  for index in 0..@visits.size {
+    visit = @visits[index]
+    if walkers.get(matched) is some(walker) and visit.has_become(walker) {
+      // Only a tailgater steps between the panels without permission.
+      if visit.front <= panel_beam_cm < walker.front and visit.script.tailgate_gap is none {
+        expect @allowance(visit.script, is_evacuating) > 0
+      }
+
+      @visits[index] = Visit { ..visit, front: walker.front, heading: walker.heading }
+      matched += 1
+    } else if visit.front <= longest_stride {
+      @visits[index] = Visit { ..visit, front: 0, heading: :backing_out, has_left: true }
+    } else {
+      // The only other way out is by the far end.
+      expect visit.heading is :onward and visit.front >= 230
+      @visits[index] = Visit { ..visit, front: visit.front + longest_stride, has_left: true }
+    }
+  }
+
+  for walker in walkers[matched..] { @visits.push(Visit { script: walker.script }) }
+}
+
+// Walkers have no names, but nobody moves far in a tick, or goes on again once they've turned.
+fn Visit.has_become(self, walker: Walker) -> Bool {
+  moved = walker.front - @front
+  walker.script == @script
+    and moved.abs() <= longest_stride
+    and (walker.heading is not :onward or (@heading is :onward and moved >= 0))
+}
+
+// Adds what's due for this visit, and returns whether the beams can see any of it.
+fn Witness.observe(
+  edit self,
+  edit visit: Visit,
+  edit events: List<Event>,
+  is_evacuating: Bool,
+) -> Bool {
+  script = visit.script
+  rear = visit.front - 40 * headcount(script)
+  seen = @beams_between(rear, visit.front, script.from)
+  visit.widest = max(visit.widest, seen.size)
+
+  if visit.permitted is none and seen.any(beam => beam >= panel_beam) {
+    visit.permitted = @allowance(script, is_evacuating)
+  }
+
+  if seen.is_empty() and not visit.is_reported {
+    if visit.front >= 200 {
+      permitted = visit.permitted else panic("they passed the panels")
+      for person in 0..headcount(script) {
+        events.push(:passage(@pass(script.from, person < permitted)))
+      }
+
+      visit.is_reported = true
+    } else if visit.heading is not :onward {
+      people = if visit.widest < 4 { 0 } else if visit.widest < 7 { 1 } else { 2 }
+      expect people <= headcount(script)
+      events.grow_by(people, :turned_back(script.from))
+      visit.is_reported = true
+    }
+  }
+
+  gap = script.bag_gap else return not seen.is_empty()
+  is_bag_seen = not @beams_between(rear - gap - 20, rear - gap, script.from).is_empty()
+  if rear - gap >= 200 and not is_bag_seen and not visit.is_bag_reported {
+    events.push(:luggage)
+    visit.is_bag_reported = true
+  }
+
+  is_bag_seen or not seen.is_empty()
+}
+
+fn headcount(script: Script) -> Int {
+  if script.is_pair { 2 } else { 1 }
+}
+
+// The beams that something seems to block, numbered from the end at which it came in. A failed one
+// reads as its neighbor toward the panels does.
+fn Witness.beams_between(self, rear: Int, front: Int, from: Side) -> List<Int> {
+  failed = @failed_beam.map(beam => if from is :outside { beam } else { 19 - beam })
+  var seen = List<Int>()
+  for beam in 0..20 {
+    read_at = if failed != beam { beam } else if beam < 10 { beam + 1 } else { beam - 1 }
+    if rear <= 10 * read_at + 5 < front { seen.push(beam) }
+  }
+
+  seen
+}
+
+// How many of a script's people may pass, if they reach the panels now.
+fn Witness.allowance(self, script: Script, is_evacuating: Bool) -> Int {
+  if script.from is :inside {
+    may_leave = is_evacuating or (@mode is :exit | :both and not @has_fault())
+    return if may_leave { headcount(script) } else { 0 }
+  }
+
+  if is_evacuating or @has_fault() or @mode is :exit | :closed { return 0 }
+  promised = @visits.sum(visit => if visit.is_reported { 0 } else { visit.permitted else 0 })
+  min(headcount(script), @grants.size - promised)
+}
+
+fn Witness.pass(edit self, from: Side, is_permitted: Bool) -> Passage {
+  match (from, is_permitted) {
+    (:outside, true) => :admitted(@grants.remove(0).number)
+    (:outside, false) => :tailgater
+    (:inside, true) => :exited
+    (:inside, false) => :wrong_way
+  }
+}
+
+fn Witness.age_grants(edit self) -> List<Event> {
+  for edit grant in @grants { grant.empty_ticks += 1 }
+  lapsed = @grants.filter(grant => grant.empty_ticks == grant_lifetime_ticks)
+  @grants.retain(grant => grant.empty_ticks < grant_lifetime_ticks)
+  lapsed.map(grant => Event.unused(grant.number))
+}
+
+// The witness doesn't say when the panels should move, but only what to report when they do.
+fn Witness.watch_panels(edit self, opening: Int, is_evacuating: Bool) -> List<Event> {
+  moved = opening - @opening
+  expect moved.abs() <= if @has_motor_failed and not is_evacuating { 0 } else { 1 }
+
+  var events = List<Event>()
+  if moved > 0 and @is_closing { events.push(:reversed) }
+  if moved > 0 and opening == fully_open { events.push(:opened) }
+  if moved < 0 and opening == 0 { events.push(:closed) }
+  (@opening, @is_closing) = (opening, moved < 0 and opening > 0)
+  events
+}
