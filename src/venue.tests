@@ -1,33 +1,9 @@
 // Plays generated crowds and orders at one lane, and compares what the gate reports, from its beams
 // alone, with where the people really went.
-import ./beams { Beam, Side }
-import ./walker { Gap, Pace, Place, Stop, lane_length }
+import ./beams { Beam }
+import ./orders { Action, Person }
+import ./walker { Gap, Pace, lane_length }
 import ./witness { Witness }
-
-// Waits and stops are short, so that a run is cheap and people meet each other.
-type Action =
-  | grant
-  | walk(Person)
-  | set_mode(Mode)
-  | break_part(Fault)
-  | repair
-  | set_evacuating(Bool)
-
-data Person {
-  from: Side,
-  pace: Pace,
-  is_pair: Bool,
-  bag_gap: Gap?,
-  tailgate_gap: Gap?,
-  stop: (Place, u8)?,
-  turn_at: Place?,
-}
-
-fn Person.script(self) -> Script {
-  Person { from, pace, is_pair, bag_gap, tailgate_gap, turn_at, .. } = self
-  stop = @stop.map(((at, ticks)) => Stop { at, ticks })
-  Script { from, pace, is_pair, bag_gap, tailgate_gap, stop, turn_at }
-}
 
 data Traffic { people_in: Int = 0, people_out: Int = 0, bags: Int = 0 }
 

@@ -1,0 +1,63 @@
+// What generated tests order at a lane, and the lines that say so.
+import ./beams { Side }
+import ./faults { Fault }
+import ./gate { Mode }
+import ./walker { Gap, Pace, Place, Script, Stop }
+
+// Waits and stops are short, so that a run is cheap and people meet each other.
+pub type Action =
+  | grant
+  | walk(Person)
+  | set_mode(Mode)
+  | break_part(Fault)
+  | repair
+  | set_evacuating(Bool)
+
+pub data Person {
+  from: Side,
+  pace: Pace,
+  is_pair: Bool,
+  bag_gap: Gap?,
+  tailgate_gap: Gap?,
+  stop: (Place, u8)?,
+  turn_at: Place?,
+}
+
+pub fn Person.script(self) -> Script {
+  Person { from, pace, is_pair, bag_gap, tailgate_gap, turn_at, .. } = self
+  stop: Stop? = if @stop is some((at, ticks)) and ticks > 0 { Stop { at, ticks } } else { none }
+  Script { from, pace, is_pair, bag_gap, tailgate_gap, stop, turn_at }
+}
+
+pub fn Action.line(self, lane: Int) -> Text {
+  match self {
+    :grant => "GRANT {lane}"
+    :walk(person) => "WALK {lane} {person.words()}"
+    :set_mode(mode) => "MODE {lane} {mode_word(mode)}"
+    :break_part(fault) => "FAULT {lane} {part_word(fault)}"
+    :repair => "REPAIR {lane}"
+    :set_evacuating(is_on) => if is_on { "EVACUATE" } else { "ALLCLEAR" }
+  }
+}
+
+fn Person.words(self) -> Text {
+  var words: Text = if @from is :outside { "in" } else { "out" }
+  words.add(" pace={@pace.name}")
+  if @is_pair { words.add(" pair") }
+  if @bag_gap is some(gap) { words.add(" bag={gap}") }
+  if @tailgate_gap is some(gap) { words.add(" tailgate={gap}") }
+  if @stop is some((at, ticks)) and ticks > 0 { words.add(" stop={at},{20 * Int(ticks)}") }
+  if @turn_at is some(place) { words.add(" turn={place}") }
+  words
+}
+
+pub table mode_word(mode: Mode) -> Str {
+  :entry  => "in"
+  :exit   => "out"
+  :both   => "both"
+  :closed => "closed"
+}
+
+pub fn part_word(fault: Fault) -> Text {
+  if fault is :beam(beam) { "beam{beam}" } else { "motor" }
+}
