@@ -9,7 +9,12 @@ const page_size = 500
 // `lane` is none for an event that concerns them all. `inside` is the number after the event.
 pub data Entry { time_ms: Int, lane: Int?, event: Event, inside: Size }
 
-pub type Journal { capacity: Size, entries: Queue<Entry> = Queue(), first_number: Int = 1 }
+pub type Journal {
+  capacity: Size,
+  entries: Queue<Entry> = Queue(),
+  first_number: Int = 1,
+  pub readonly history: ProofOnly<List<Entry>> = proof_only([]),  // every entry, however old
+}
 
 // Lines to send to a watcher, and the number of the event that follows them.
 pub data Page { text: Text, next_number: Int }
@@ -21,6 +26,10 @@ pub fn Journal.visit_tables(edit self, edit visitor: Visitor) { @entries.visit(e
 pub fn Journal.next_number(self) -> Int { @first_number + @entries.size() }
 
 pub fn Journal.add(edit self, entry: Entry) {
+  // That the queue holds the end of this history is only tested.
+  claim @history == old @history + [entry]
+
+  @history = proof_only(@history + [entry])
   @entries.push_back(entry)
   if @entries.size() > @capacity {
     @entries.pop_front()

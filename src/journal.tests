@@ -9,3 +9,38 @@ test "a watcher who falls behind is told how many events it missed" {
     == "EVENT 4 time=40 lane=4 opened\nEVENT 5 time=40 lane=5 opened\n"
   expect journal.page_from(6) == Page { text: "", next_number: 6 }
 }
+
+type Capacity = Int where 1 <= it <= 8
+
+test "the journal agrees with a plain list, wherever a watcher starts" (
+  capacity: Capacity,
+  times: List<u8>,
+) {
+  var journal = Journal(capacity), lines = List<Text>()
+  for time_ms in times {
+    journal.add(Entry { time_ms, lane: none, event: :evacuation, inside: 0 })
+    lines.push("EVENT {lines.size + 1} time={time_ms} lane=all evacuation\n")
+    expect journal.next_number() == lines.size + 1
+  }
+
+  dropped = max(lines.size - capacity, 0)
+  for seen in 0..=lines.size {
+    expected = if seen < dropped {
+      Page { text: "MISSED {dropped - seen}\n", next_number: dropped + 1 }
+    } else {
+      Page { text: lines[seen..].join(""), next_number: lines.size + 1 }
+    }
+
+    expect journal.page_from(seen + 1) == expected
+  }
+}
+
+test "the last 100,000 events are kept" {
+  var journal = Journal()
+  for time_ms in 1..=100_001 {
+    journal.add(Entry { time_ms, lane: 1, event: :opened, inside: 0 })
+  }
+
+  expect journal.page_from(1) == Page { text: "MISSED 1\n", next_number: 2 }
+  expect journal.page_from(2).text.starts_with("EVENT 2 time=2 lane=1 opened\n")
+}

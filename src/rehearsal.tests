@@ -128,7 +128,7 @@ fn wording(event: Event) -> Text {
 fn Rehearsal.count(self, word: Str) -> Int { @counts.get(word) else 0 }
 
 fn Rehearsal.check(edit self) {
-  expect @venue.journal.page_from(@checked + 1).text.lines().map(line => "{line}") == @due
+  expect @venue.ledger.journal.page_from(@checked + 1).text.lines().map(line => "{line}") == @due
   @checked += @due.size
   @due.clear()
 

@@ -26,7 +26,7 @@ fn status(lane: Lane) -> Text {
 }
 
 fn totals(venue: Venue) -> Text {
-  counts = venue.totals
+  counts = venue.ledger.totals
   fields: List<Text> = [
     "inside={counts.inside}",
     "admitted={counts.admitted}",

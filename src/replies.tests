@@ -25,10 +25,10 @@ fn Venue.respond(edit self, line: Str) -> Text {
 
 // Like `send`, but returns the events that the lines caused.
 fn Venue.play(edit self, lines: Str) -> Text {
-  start = @journal.next_number()
+  start = @ledger.journal.next_number()
   expect @send(lines).starts_with("OK")
-  page = @journal.page_from(start)
-  expect page.next_number == @journal.next_number()
+  page = @ledger.journal.page_from(start)
+  expect page.next_number == @ledger.journal.next_number()
   page.text.lines().map(line => line.words().list()[4..].join(" ")).join(", ")
 }
 
@@ -148,7 +148,7 @@ test "a grant lets in someone who is already waiting" {
 test "grants don't lapse while a queue is moving through the lane" {
   var venue = Venue(1)
   _ = venue.send("{"GRANT 1; ".repeat(50)}WALK 1 in count=50; STEP 60000")
-  expect venue.totals.admitted == 50 and venue.totals.unused == 0
+  expect venue.ledger.totals.admitted == 50 and venue.ledger.totals.unused == 0
 }
 
 test "people take turns in a two-way lane, and one who leaves doesn't use a grant" {
@@ -168,7 +168,7 @@ test "someone who leaves an empty venue doesn't hide a later arrival" {
 test "someone who has been let through is admitted, whatever is ordered after that" {
   var venue = Venue(1)
   _ = venue.send("GRANT 1; WALK 1 in; STEP 1000; {each("MODE 1 closed", "EVACUATE")}; STEP 20000")
-  expect venue.totals.admitted == 1 and venue.totals.unused == 0
+  expect venue.ledger.totals.admitted == 1 and venue.ledger.totals.unused == 0
 }
 
 // ## Stopping and turning back
@@ -205,7 +205,7 @@ test "someone who starts to leave and turns back is still inside" {
   var venue = Venue(1)
   _ = venue.send("MODE 1 both; GRANT 1; WALK 1 in; STEP 5000")
   expect venue.play("WALK 1 out turn=150; STEP 5000") == "opened, turned_back to=inside, closed"
-  expect venue.totals.inside == 1
+  expect venue.ledger.totals.inside == 1
 }
 
 // ## Tailgaters and luggage
@@ -254,7 +254,7 @@ test "trailing luggage uses no grant" {
 test "the panels stay open for luggage at a distance at which they'd shut a person out" {
   var venue = Venue(1)
   _ = venue.send("GRANT 1; WALK 1 in bag={each(60, 80)}; STEP 400")
-  while venue.totals.luggage == 0 {
+  while venue.ledger.totals.luggage == 0 {
     expect venue.status("panels") == "open"
     venue.tick()
   }
@@ -300,7 +300,8 @@ test "people and luggage are still counted out past any one failed beam" {
   _ = venue.send("FAULT 1 beam{each(0..20)}; EVACUATE")
   walk = "WALK 1 out count=2 tailgate pace={each("normal", "run")}"
   _ = venue.send("{walk}; {walk} bag=20; {walk} pair; STEP 12000")
-  expect (venue.totals.exited, venue.totals.luggage, venue.totals.turned_back) == (8, 2, 0)
+  expect (venue.ledger.totals.exited, venue.ledger.totals.luggage, venue.ledger.totals.turned_back)
+    == (8, 2, 0)
 }
 
 test "a lane isn't jammed for good when two failed beams make it shut out someone's luggage" {

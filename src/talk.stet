@@ -66,7 +66,7 @@ fn Session.step(edit self, edit connection: listener.Connection, ticks: Size) ->
 // ## Watching
 
 fn journal_end() -> Int {
-  shared_state.read(Shared, state => state.journal.next_number())
+  shared_state.read(Shared, state => state.ledger.journal.next_number())
 }
 
 fn Session.watch(edit self, edit connection: listener.Connection, from: Int?) -> Text {
@@ -84,7 +84,7 @@ fn Session.is_behind(self) -> Bool { @next_event is some(next) and next < journa
 fn Session.send_events(edit self, edit connection: listener.Connection) {
   end = journal_end()
   while @next_event is some(next) and next < end {
-    page = shared_state.read(Shared, state => state.journal.page_from(next))
+    page = shared_state.read(Shared, state => state.ledger.journal.page_from(next))
     connection.send(page.text)
     @next_event = page.next_number
   }

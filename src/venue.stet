@@ -6,11 +6,10 @@ import ./crowd { Crowd, Headcount }
 import ./events { Event }
 import ./faults { Fault }
 import ./gate { Gate, Mode }
-import ./journal { Entry, Journal }
+import ./ledger { Ledger }
 import ./panels { swing_ticks }
 import ./refusal { Refusal }
 import ./ticks { ms_per_tick }
-import ./totals { Totals }
 import ./walker { Script, View }
 
 pub type LaneCount = Int where 1 <= it <= 100
@@ -43,8 +42,7 @@ pub type Venue {
   lanes: List<Lane>,
   now: Size = 0,  // in ticks since the start
   evacuating_since: Size? = none,
-  pub readonly journal: Journal = Journal(),
-  pub readonly totals: Totals = Totals(),
+  pub readonly ledger: Ledger = Ledger(),
 }
   // **Evacuation.** Whatever else is ordered, every lane is fully open one swing after the order,
   // and stays so while it stands.
@@ -61,7 +59,7 @@ pub fn Venue.new(lane_count: LaneCount) -> Venue {
 }
 
 fn Venue.visit_tables(edit self, edit visitor: Visitor) {
-  @journal.visit_tables(edit visitor)
+  @ledger.visit_tables(edit visitor)
   for edit lane in @lanes { lane.crowd.visit_tables(edit visitor) }
 }
 
@@ -72,17 +70,14 @@ pub fn share(lane_count: LaneCount) -> SharedState<Venue> {
 // Changes the shared venue, and wakes the watchers if there's something to tell them.
 pub fn change<R: Owned, E>(make_change: pure fn(edit Venue) -> R fails E) -> R {
   shared_state.change(Shared, (venue, tx) => {
-    before = venue.journal.next_number()
+    before = venue.ledger.journal.next_number()
     outcome = make_change(edit venue)
-    if venue.journal.next_number() > before { tx.wake_all(event_added) }
+    if venue.ledger.journal.next_number() > before { tx.wake_all(event_added) }
     outcome
   })
 }
 
-fn Venue.report(edit self, lane: Int?, event: Event) {
-  @totals.record(event)
-  @journal.add(Entry { time_ms: @time_ms(), lane, event, inside: @totals.inside })
-}
+fn Venue.report(edit self, lane: Int?, event: Event) { @ledger.report(@time_ms(), lane, event) }
 
 // Callers number the lanes from 1.
 fn Venue.index_of(self, number: Int) -> Size {
