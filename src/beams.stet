@@ -43,6 +43,8 @@ pub fn any_beside_panels(flags: Beams) -> Bool {
 // can still be counted. A tie goes to the beam nearer the panels, or someone who is waiting at them
 // would seem to have stepped in between.
 pub fn bridge(blocked: Beams, failed: Beams) -> Beams {
+  claim if not blocked.has(true) { not result.has(true) }
+
   var bridged = blocked
   for beam in 0..beam_count {
     if failed[beam] {
@@ -65,6 +67,8 @@ fn nearest_working(beam: Beam, failed: Beams) -> Beam? {
 }
 
 pub fn shadows(blocked: Beams) -> List<Shadow> {
+  claim if not blocked.has(true) { result.is_empty() }
+
   var found = List<Shadow>(), first = 0
   for beam in 0..beam_count {
     if not blocked[beam] {

@@ -1,11 +1,12 @@
 // The controller of one lane. All that it knows of people is which beams they block.
-import ./beams { Beams, Side }
+import ./beams { Beams, Shadow, Side }
+import ./departures { grants_used, is_on_own_side, is_sighting, times_due }
 import ./events { Event, Passage }
 import ./faults { Fault, Faults }
 import ./grants { Grants }
 import ./panels { Motion, Panels, swing_ticks }
 import ./refusal { Refusal }
-import ./tracker { Crossing, Figure, held_by }
+import ./tracker { Crossing, Figure, held_by, vanished }
 
 // The directions in which a lane may be used.
 pub table Mode | word: Str | allows_entry: Bool | allows_exit: Bool {
@@ -66,6 +67,33 @@ pub fn Gate.tick(edit self, blocked: Beams, is_evacuating: Bool) -> List<Event> 
   claim admissions(result) == @grants.spent - old @grants.spent
   claim lapses(result) == @grants.lapsed - old @grants.lapsed
 
+  // **Backing out.** Of the figures that leave, only those that went through spend a grant. Every
+  // other grant is still pending, unless its time is up.
+  spec leaving = vanished(old @figures, (old self).read_shadows(blocked))
+  claim admissions(result) == leaving.sum(figure => grants_used(figure))
+  claim @grants.pending() == old @grants.pending() - admissions(result) - lapses(result)
+
+  // Each figure that leaves is reported as just what it was, and nobody else is reported.
+  claim every event: Event {
+    if is_sighting(event) {
+      result.count_of(event) == leaving.sum(figure => times_due(figure, event))
+    }
+  }
+
+  // However the beams are read, nobody is counted while all are still on their own side.
+  claim if (old @figures).all(figure => is_on_own_side(figure)) {
+    @grants.spent == old @grants.spent and passages(result) == 0
+  }
+
+  // An empty lane has no grant set aside, so the next person can use any that's pending.
+  claim if not blocked.has(true) { @grants.available() == @grants.pending() }
+
+  // Nobody gets past the panels unjudged, and nobody is given a grant while the lane is shut.
+  claim every figure in @figures { is_on_own_side(figure) or figure.crossing is not none }
+  claim if is_evacuating or not @faults.is_empty() or @mode is :exit | :closed {
+    @grants.held + @grants.spent <= old @grants.held + old @grants.spent
+  }
+
   claim if is_evacuating { @panels.opening == min(old @panels.opening + 1, swing_ticks) }
 
   var events = @follow_figures(blocked)
@@ -79,9 +107,12 @@ spec fn admissions(events: [Event]) -> Int {
   events.count(event => event is :passage(:admitted(_)))
 }
 
+spec fn passages(events: [Event]) -> Int { events.count(event => event is :passage(_)) }
+
 spec fn lapses(events: [Event]) -> Int { events.count(event => event is :unused(_)) }
 
 fn Gate.lapse_grants(edit self) -> List<Event> {
+  claim result.all(event => event is :unused(_))
   claim admissions(result) == 0 and lapses(result) == @grants.lapsed - old @grants.lapsed
 
   if not @figures.is_empty() { return [] }
@@ -90,14 +121,39 @@ fn Gate.lapse_grants(edit self) -> List<Event> {
 
 // ## Passages
 
-fn Gate.follow_figures(edit self, blocked: Beams) -> List<Event> {
-  claim admissions(result) == @grants.spent - old @grants.spent and lapses(result) == 0
+fn Gate.read_shadows(self, blocked: Beams) -> List<Shadow> {
+  beams.shadows(beams.bridge(blocked, @faults.failed_beams))
+}
 
-  shadows = beams.shadows(beams.bridge(blocked, @faults.failed_beams))
+fn Gate.follow_figures(edit self, blocked: Beams) -> List<Event> {
+  spec leaving = vanished(old @figures, (old self).read_shadows(blocked))
+  claim admissions(result) == leaving.sum(figure => grants_used(figure))
+  claim every event: Event {
+    if is_sighting(event) {
+      result.count_of(event) == leaving.sum(figure => times_due(figure, event))
+    }
+  }
+
+  claim admissions(result) == @grants.spent - old @grants.spent and lapses(result) == 0
+  claim @grants.held + @grants.spent <= old @grants.held + old @grants.spent
+  claim if (old @figures).all(figure => is_on_own_side(figure)) {
+    @grants.spent == old @grants.spent and passages(result) == 0
+  }
+
+  claim if not blocked.has(true) { @figures.is_empty() }
+
+  shadows = @read_shadows(blocked)
   gone = tracker.follow(edit @figures, shadows)
   var events = List<Event>()
   for index, figure in gone {
     invariant @grants.held == held_by(@figures) + held_by(gone) - held_by(gone[..index])
+    invariant @grants.held + @grants.spent <= old @grants.held + old @grants.spent
+    invariant admissions(events) == gone[..index].sum(each => grants_used(each))
+    invariant every event: Event {
+      if is_sighting(event) {
+        events.count_of(event) == gone[..index].sum(each => times_due(each, event))
+      }
+    }
 
     events.append(settle(figure, edit @grants))
   }
@@ -108,7 +164,15 @@ fn Gate.follow_figures(edit self, blocked: Beams) -> List<Event> {
 // Permission is decided at the panels, and not at the far end. Otherwise a tailgater could take a
 // grant that was issued, after they slipped through, for the next person.
 fn Gate.judge_arrivals(edit self, is_evacuating: Bool) {
+  claim every figure in @figures { is_on_own_side(figure) or figure.crossing is not none }
+  claim @figures.size == old @figures.size
+  claim if @entry_refusal(is_evacuating) is not none { @grants.held == old @grants.held }
+
   for index in 0..@figures.size {
+    invariant every i in 0..index {
+      is_on_own_side(@figures[i]) or @figures[i].crossing is not none
+    }
+
     figure = @figures[index]
     if figure.crossing is not none or not figure.has_reached_panels() { continue }
     people = figure.people()
@@ -131,6 +195,11 @@ fn settle(figure: Figure, edit grants: Grants) -> List<Event> {
       and result.all(event => event is :turned_back(_))
   }
 
+  claim admissions(result) == grants_used(figure)
+  claim every event: Event {
+    if is_sighting(event) { result.count_of(event) == times_due(figure, event) }
+  }
+
   claim grants.held == old grants.held - figure.grants_held()
   claim admissions(result) == grants.spent - old grants.spent and lapses(result) == 0
 
@@ -139,6 +208,17 @@ fn settle(figure: Figure, edit grants: Grants) -> List<Event> {
     var events = List<Event>()
     for person in 0..crossing.people {
       invariant grants.held == old grants.held - min(person, figure.grants_held())
+      invariant admissions(events) == min(person, figure.grants_held())
+      invariant every event: Event {
+        if is_sighting(event) {
+          events.count_of(event) == match (event, figure.from) {
+            (:passage(:tailgater), :outside) | (:passage(:wrong_way), :inside) =>
+              max(person - crossing.permitted, 0)
+            (:passage(:exited), :inside) => min(person, crossing.permitted)
+            else => 0
+          }
+        }
+      }
 
       events.push(:passage(pass(figure.from, person < crossing.permitted, edit grants)))
     }
@@ -186,6 +266,7 @@ fn Gate.next_at_panels(self) -> Figure? {
 
 fn Gate.move_panels(edit self, motion: Motion) -> List<Event> {
   claim admissions(result) == 0 and lapses(result) == 0
+  claim result.all(event => event is :reversed | :opened | :closed)
 
   before = @panels.phase()
   @panels.swing(motion)

@@ -39,14 +39,23 @@ pub spec fn held_by(figures: [Figure]) -> Int { figures.sum(figure => figure.gra
 // For a figure that's gone, this tells a passage from backing out.
 pub fn Figure.is_on_far_side(self) -> Bool { @shadow.nearer_end() != @from }
 
+// The figures that have no shadow in a new reading.
+pub spec fn vanished(figures: [Figure], shadows: [Shadow]) -> [Figure] {
+  figures.filter(figure => successor(figure.shadow, figures, shadows) is none)
+}
+
 // Moves each figure to its shadow in a new reading, and adds a figure for each shadow that's new.
 // Removes and returns those that cast a shadow no more.
 pub fn follow(edit figures: List<Figure>, shadows: [Shadow]) -> List<Figure> {
   claim held_by(figures) + held_by(result) == held_by(old figures)
+  claim result == vanished(old figures, shadows)
+  claim if shadows.is_empty() { figures.is_empty() }
 
   var present = List<Figure>(), gone = List<Figure>()
   for index, figure in figures {
     invariant held_by(present) + held_by(gone) == held_by(figures[..index])
+    invariant gone
+      == figures[..index].filter(each => successor(each.shadow, figures, shadows) is none)
 
     if successor(figure.shadow, figures, shadows) is some(shadow) {
       present.push(Figure { ..figure, shadow, widest: max(figure.widest, shadow.width()) })
