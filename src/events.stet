@@ -45,3 +45,32 @@ pub fn Event.describe(self) -> Text {
     :all_clear => "all_clear"
   }
 }
+
+// ## Terms for claims
+
+pub spec fn admissions(events: [Event]) -> Int {
+  events.count(event => event is :passage(:admitted(_)))
+}
+
+pub spec fn passages(events: [Event]) -> Int { events.count(event => event is :passage(_)) }
+
+pub spec fn lapses(events: [Event]) -> Int { events.count(event => event is :unused(_)) }
+
+// Whether an event says that this grant was used, or lapsed.
+pub spec fn settles(event: Event, grant: Int) -> Bool {
+  event is :passage(:admitted(number)) | :unused(number) and number == grant
+}
+
+// The events settle each grant after `from` and up to `to` once, and settle no other.
+pub spec fn settle_once(events: [Event], from: Int, to: Int) -> Bool {
+  every grant: Int {
+    events.count(event => settles(event, grant)) == if from < grant <= to { 1 } else { 0 }
+  }
+}
+
+pub proof fn lapses_in_order(events: [Event], from: Int) {
+  require every i, event in events { event is :unused(grant) and grant == from + i + 1 }
+  claim settle_once(events, from, from + events.size)
+
+  if not events.is_empty() { lapses_in_order(events[..events.size - 1], from) }
+}

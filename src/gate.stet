@@ -1,7 +1,7 @@
 // The controller of one lane. All that it knows of people is which beams they block.
 import ./beams { Beams, Shadow, Side }
 import ./departures { grants_used, is_on_own_side, is_sighting, times_due }
-import ./events { Event, Passage }
+import ./events { Event, Passage, admissions, lapses, lapses_in_order, passages, settle_once }
 import ./faults { Fault, Faults }
 import ./grants { Grants }
 import ./panels { Motion, Panels, swing_ticks }
@@ -66,6 +66,11 @@ pub fn Gate.tick(edit self, blocked: Beams, is_evacuating: Bool) -> List<Event> 
   // **One grant, one passage.** Each admission spends a grant, and nothing else does.
   claim admissions(result) == @grants.spent - old @grants.spent
   claim lapses(result) == @grants.lapsed - old @grants.lapsed
+  claim settle_once(result, old @grants.settled(), @grants.settled())
+
+  // **Unused grants.** Time only runs out for a grant in an empty lane, and always does there.
+  claim @grants.idle_ticks == old @grants.idle_ticks + if @figures.is_empty() { 1 } else { 0 }
+  claim if not blocked.has(true) { @figures.is_empty() }
 
   // **Backing out.** Of the figures that leave, only those that went through spend a grant. Every
   // other grant is still pending, unless its time is up.
@@ -103,20 +108,15 @@ pub fn Gate.tick(edit self, blocked: Beams, is_evacuating: Bool) -> List<Event> 
   events
 }
 
-spec fn admissions(events: [Event]) -> Int {
-  events.count(event => event is :passage(:admitted(_)))
-}
-
-spec fn passages(events: [Event]) -> Int { events.count(event => event is :passage(_)) }
-
-spec fn lapses(events: [Event]) -> Int { events.count(event => event is :unused(_)) }
-
 fn Gate.lapse_grants(edit self) -> List<Event> {
   claim result.all(event => event is :unused(_))
+  claim settle_once(result, old @grants.settled(), @grants.settled())
   claim admissions(result) == 0 and lapses(result) == @grants.lapsed - old @grants.lapsed
 
   if not @figures.is_empty() { return [] }
-  @grants.idle().map(grant => Event.unused(grant))
+  events = @grants.idle().map(grant => Event.unused(grant))
+  proof lapses_in_order(events, old @grants.settled())
+  events
 }
 
 // ## Passages
@@ -135,6 +135,7 @@ fn Gate.follow_figures(edit self, blocked: Beams) -> List<Event> {
   }
 
   claim admissions(result) == @grants.spent - old @grants.spent and lapses(result) == 0
+  claim settle_once(result, old @grants.settled(), @grants.settled())
   claim @grants.held + @grants.spent <= old @grants.held + old @grants.spent
   claim if (old @figures).all(figure => is_on_own_side(figure)) {
     @grants.spent == old @grants.spent and passages(result) == 0
@@ -148,6 +149,7 @@ fn Gate.follow_figures(edit self, blocked: Beams) -> List<Event> {
   for index, figure in gone {
     invariant @grants.held == held_by(@figures) + held_by(gone) - held_by(gone[..index])
     invariant @grants.held + @grants.spent <= old @grants.held + old @grants.spent
+    invariant settle_once(events, old @grants.settled(), @grants.settled())
     invariant admissions(events) == gone[..index].sum(each => grants_used(each))
     invariant every event: Event {
       if is_sighting(event) {
@@ -200,6 +202,7 @@ fn settle(figure: Figure, edit grants: Grants) -> List<Event> {
     if is_sighting(event) { result.count_of(event) == times_due(figure, event) }
   }
 
+  claim settle_once(result, old grants.settled(), grants.settled())
   claim grants.held == old grants.held - figure.grants_held()
   claim admissions(result) == grants.spent - old grants.spent and lapses(result) == 0
 
@@ -208,6 +211,7 @@ fn settle(figure: Figure, edit grants: Grants) -> List<Event> {
     var events = List<Event>()
     for person in 0..crossing.people {
       invariant grants.held == old grants.held - min(person, figure.grants_held())
+      invariant settle_once(events, old grants.settled(), grants.settled())
       invariant admissions(events) == min(person, figure.grants_held())
       invariant every event: Event {
         if is_sighting(event) {

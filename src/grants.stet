@@ -13,18 +13,24 @@ pub type Grants {
   pub readonly spent: Size = 0,
   pub readonly lapsed: Size = 0,
   pub readonly held: Size = 0,  // how many are set aside for people who are on their way through
-  idle_ticks: Size = 0,         // how long the lane has stood empty
-  deadlines: List<Size> = [],   // the `idle_ticks` at which each pending grant lapses, oldest first
+  pub readonly idle_ticks: Size = 0,  // how long the lane has stood empty
+  deadlines: List<Size> = [],  // the `idle_ticks` at which each pending grant lapses, oldest first
 }
   // No grant is made up or lost.
   claim @issued == @spent + @lapsed + @deadlines.size
   claim @held <= @deadlines.size
+  // No grant is still pending once its time is up, and none has more than 10 s left.
+  claim every deadline in @deadlines { @idle_ticks < deadline <= @idle_ticks + 500 }
+  claim @deadlines.is_sorted()
   // A grant that has been settled never comes back.
   claim every method { @spent >= old @spent and @lapsed >= old @lapsed }
 
 pub fn Grants.new() -> Grants { Grants {} }
 
 pub fn Grants.pending(self) -> Size { @deadlines.size }
+
+// Grants are settled in order, so this is also the number of the last one that was.
+pub spec fn Grants.settled(self) -> Int { @spent + @lapsed }
 
 pub fn Grants.available(self) -> Size { @deadlines.size - @held }
 
@@ -34,6 +40,9 @@ pub fn Grants.issue(edit self) -> Size {
   claim if succeeds {
     result == old @issued + 1 and @available() == old @available() + 1
   }
+
+  // It has 10 s.
+  claim if succeeds { @deadlines == old @deadlines + [@idle_ticks + 500] }
 
   if @pending() >= max_pending { fail Refusal.too_many_grants }
   @deadlines.push(@idle_ticks + lifetime_ticks)
@@ -71,12 +80,18 @@ pub fn Grants.spend(edit self) -> Int {
 
 // Counts a tick in which the lane stood empty, and returns the numbers of the grants that lapsed.
 pub fn Grants.idle(edit self) -> List<Int> {
+  proved require @held == 0
+
+  // Just those whose time is up lapse.
+  claim @idle_ticks == old @idle_ticks + 1
+  claim @deadlines == (old @deadlines).filter(deadline => deadline > @idle_ticks)
+
   // Only pending grants lapse, and each one that does is returned.
   claim @lapsed == old @lapsed + result.size
   claim every i, number in result { number == old @spent + old @lapsed + i + 1 }
 
   @idle_ticks += 1
-  count = @deadlines[..@available()].count(deadline => deadline <= @idle_ticks)
+  count = @deadlines.count(deadline => deadline <= @idle_ticks)
   numbers = List.filled_by(count, i => @spent + @lapsed + i + 1)
   @deadlines.remove_range(0, count)
   @lapsed += count
