@@ -54,6 +54,8 @@ pub spec fn admissions(events: [Event]) -> Int {
 
 pub spec fn passages(events: [Event]) -> Int { events.count(event => event is :passage(_)) }
 
+pub spec fn issues(events: [Event]) -> Int { events.count(event => event is :granted(_)) }
+
 pub spec fn lapses(events: [Event]) -> Int { events.count(event => event is :unused(_)) }
 
 // Whether an event says that this grant was used, or lapsed.

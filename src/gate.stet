@@ -1,7 +1,9 @@
 // The controller of one lane. All that it knows of people is which beams they block.
 import ./beams { Beams, Shadow, Side }
 import ./departures { grants_used, is_on_own_side, is_sighting, times_due }
-import ./events { Event, Passage, admissions, lapses, lapses_in_order, passages, settle_once }
+import ./events {
+  Event, Passage, admissions, issues, lapses, lapses_in_order, passages, settle_once,
+}
 import ./faults { Fault, Faults }
 import ./grants { Grants }
 import ./panels { Motion, Panels, swing_ticks }
@@ -67,6 +69,7 @@ pub fn Gate.tick(edit self, blocked: Beams, is_evacuating: Bool) -> List<Event> 
   claim admissions(result) == @grants.spent - old @grants.spent
   claim lapses(result) == @grants.lapsed - old @grants.lapsed
   claim settle_once(result, old @grants.settled(), @grants.settled())
+  claim issues(result) == 0 and @grants.issued == old @grants.issued
 
   // **Unused grants.** Time only runs out for a grant in an empty lane, and always does there.
   claim @grants.idle_ticks == old @grants.idle_ticks + if @figures.is_empty() { 1 } else { 0 }
@@ -110,6 +113,7 @@ pub fn Gate.tick(edit self, blocked: Beams, is_evacuating: Bool) -> List<Event> 
 
 fn Gate.lapse_grants(edit self) -> List<Event> {
   claim result.all(event => event is :unused(_))
+  claim @grants.idle_ticks == old @grants.idle_ticks + if @figures.is_empty() { 1 } else { 0 }
   claim settle_once(result, old @grants.settled(), @grants.settled())
   claim admissions(result) == 0 and lapses(result) == @grants.lapsed - old @grants.lapsed
 
@@ -136,6 +140,7 @@ fn Gate.follow_figures(edit self, blocked: Beams) -> List<Event> {
 
   claim admissions(result) == @grants.spent - old @grants.spent and lapses(result) == 0
   claim settle_once(result, old @grants.settled(), @grants.settled())
+  claim issues(result) == 0 and @grants.idle_ticks == old @grants.idle_ticks
   claim @grants.held + @grants.spent <= old @grants.held + old @grants.spent
   claim if (old @figures).all(figure => is_on_own_side(figure)) {
     @grants.spent == old @grants.spent and passages(result) == 0
@@ -203,6 +208,7 @@ fn settle(figure: Figure, edit grants: Grants) -> List<Event> {
   }
 
   claim settle_once(result, old grants.settled(), grants.settled())
+  claim issues(result) == 0
   claim grants.held == old grants.held - figure.grants_held()
   claim admissions(result) == grants.spent - old grants.spent and lapses(result) == 0
 

@@ -1,8 +1,9 @@
 // Where every report goes. Counting it and adding it to the journal are one step, so that TOTALS
 // and the watchers can't disagree.
 import shared_state { Visitor }
-import ./events { Event }
+import ./events { Event, admissions, issues, lapses }
 import ./journal { Entry, Journal }
+import ./ticks { ms_per_tick }
 import ./totals { Totals }
 
 pub type Ledger {
@@ -35,11 +36,44 @@ pub fn Ledger.new() -> Ledger { Ledger {} }
 
 pub fn Ledger.visit_tables(edit self, edit visitor: Visitor) { @journal.visit_tables(edit visitor) }
 
-// `lane` is none for an event that concerns them all.
-pub fn Ledger.report(edit self, time_ms: Int, lane: Int?, event: Event) {
+// All the events that have been reported under a lane's number, in order.
+pub spec fn Ledger.events_at(self, lane: Int?) -> [Event] {
+  @journal.history.filter(entry => entry.lane == lane).map(entry => entry.event)
+}
+
+// `now` is in ticks, and `lane` is none for an event that concerns them all.
+pub fn Ledger.report(edit self, now: Size, lane: Int?, event: Event) {
   claim @journal.history
-    == old @journal.history + [Entry { time_ms, lane, event, inside: @totals.inside }]
+    == old @journal.history
+      + [Entry { time_ms: now * ms_per_tick, lane, event, inside: @totals.inside }]
+  claim every other: Int? {
+    @events_at(other) == (old self).events_at(other) + if other == lane { [event] } else { [] }
+  }
 
   @totals.record(event)
-  @journal.add(Entry { time_ms, lane, event, inside: @totals.inside })
+  @journal.add(Entry { time_ms: now * ms_per_tick, lane, event, inside: @totals.inside })
+}
+
+pub fn Ledger.report_all(edit self, now: Size, lane: Int, events: [Event]) {
+  claim @events_at(lane) == (old self).events_at(lane) + events
+  claim every other: Int? {
+    other == lane or @events_at(other) == (old self).events_at(other)
+  }
+
+  claim @totals.granted == old @totals.granted + issues(events)
+  claim @totals.admitted == old @totals.admitted + admissions(events)
+  claim @totals.unused == old @totals.unused + lapses(events)
+
+  for index, event in events {
+    invariant @events_at(lane) == (old self).events_at(lane) + events[..index]
+    invariant every other: Int? {
+      other == lane or @events_at(other) == (old self).events_at(other)
+    }
+
+    invariant @totals.granted == old @totals.granted + issues(events[..index])
+    invariant @totals.admitted == old @totals.admitted + admissions(events[..index])
+    invariant @totals.unused == old @totals.unused + lapses(events[..index])
+
+    @report(now, lane, event)
+  }
 }

@@ -3,7 +3,7 @@ import shared_state { SharedState, Visitor }
 import tasks
 import ./beams
 import ./crowd { Crowd, Headcount }
-import ./events { Event }
+import ./events { Event, admissions, issues, lapses, settle_once }
 import ./faults { Fault }
 import ./gate { Gate, Mode }
 import ./ledger { Ledger }
@@ -26,6 +26,11 @@ fn Lane.tick(edit self, is_evacuating: Bool) -> List<Event> {
     @gate.panels.opening >= old @gate.panels.opening
   }
 
+  claim admissions(result) == @gate.grants.spent - old @gate.grants.spent
+  claim lapses(result) == @gate.grants.lapsed - old @gate.grants.lapsed
+  claim issues(result) == 0 and @gate.grants.issued == old @gate.grants.issued
+  claim settle_once(result, old @gate.grants.settled(), @gate.grants.settled())
+
   @crowd.tick(View {
     panels: @gate.panels,
     is_entry_green: @gate.is_green(:outside, is_evacuating),
@@ -38,12 +43,32 @@ fn Lane.tick(edit self, is_evacuating: Bool) -> List<Event> {
   @gate.tick(@crowd.blocked_beams(), is_evacuating)
 }
 
+// What a tick would make of a lane, and what it would report. Only claims use this.
+fn Lane.ticked(self, is_evacuating: Bool) -> (Lane, List<Event>)? {
+  var lane = copy self
+  events = lane.tick(is_evacuating)
+  (lane, events)
+}
+
 pub type Venue {
   lanes: List<Lane>,
   now: Size = 0,  // in ticks since the start
   evacuating_since: Size? = none,
   pub readonly ledger: Ledger = Ledger(),
 }
+  // **The totals are the gates'.** Every grant is admitted, unused or pending in some lane.
+  claim @ledger.totals.granted == @lanes.sum(lane => lane.gate.grants.issued)
+  claim @ledger.totals.admitted == @lanes.sum(lane => lane.gate.grants.spent)
+  claim @ledger.totals.unused == @lanes.sum(lane => lane.gate.grants.lapsed)
+  claim @ledger.totals.granted
+    == @ledger.totals.admitted
+      + @ledger.totals.unused
+      + @lanes.sum(lane => lane.gate.grants.pending())
+  // **No grant is used twice.** Under each lane's number, the journal has one admission or lapse
+  // for each grant that's no longer pending, and has no others.
+  claim every index, lane in @lanes {
+    settle_once(@ledger.events_at(index + 1), 0, lane.gate.grants.settled())
+  }
   // **Evacuation.** Whatever else is ordered, every lane is fully open one swing after the order,
   // and stays so while it stands.
   claim if @evacuating_since is some(since) {
@@ -77,8 +102,6 @@ pub fn change<R: Owned, E>(make_change: pure fn(edit Venue) -> R fails E) -> R {
   })
 }
 
-fn Venue.report(edit self, lane: Int?, event: Event) { @ledger.report(@time_ms(), lane, event) }
-
 // Callers number the lanes from 1.
 fn Venue.index_of(self, number: Int) -> Size {
   claim if succeeds { result < @lanes.size }
@@ -92,7 +115,7 @@ pub fn Venue.lane(self, number: Int) -> read Lane { @lanes[@index_of(number)] }
 pub fn Venue.set_mode(edit self, number: Int, mode: Mode) {
   index = @index_of(number)
   @lanes[index].gate.set_mode(mode)
-  @report(number, :mode_set(mode))
+  @ledger.report(@now, number, :mode_set(mode))
 }
 
 // Returns the new grant's number.
@@ -100,7 +123,7 @@ pub fn Venue.grant(edit self, number: Int) -> Size {
   index = @index_of(number)
   is_evacuating = @is_evacuating()
   grant = @lanes[index].gate.grant(is_evacuating)
-  @report(number, :granted(grant))
+  @ledger.report(@now, number, :granted(grant))
   grant
 }
 
@@ -112,13 +135,13 @@ pub fn Venue.send_walkers(edit self, number: Int, script: Script, count: Headcou
 pub fn Venue.break_part(edit self, number: Int, fault: Fault) {
   index = @index_of(number)
   @lanes[index].gate.break_part(fault)
-  @report(number, :fault(fault))
+  @ledger.report(@now, number, :fault(fault))
 }
 
 pub fn Venue.repair(edit self, number: Int) {
   index = @index_of(number)
   @lanes[index].gate.repair()
-  @report(number, :repaired)
+  @ledger.report(@now, number, :repaired)
 }
 
 // ## Evacuation
@@ -131,13 +154,13 @@ pub fn Venue.evacuate(edit self) {
 
   if @is_evacuating() { return }
   @evacuating_since = @now
-  @report(none, :evacuation)
+  @ledger.report(@now, none, :evacuation)
 }
 
 pub fn Venue.give_all_clear(edit self) {
   if not @is_evacuating() { return }
   @evacuating_since = none
-  @report(none, :all_clear)
+  @ledger.report(@now, none, :all_clear)
 }
 
 // ## Time
@@ -147,12 +170,39 @@ pub fn Venue.time_ms(self) -> Int { @now * ms_per_tick }
 pub fn Venue.tick(edit self) {
   claim @now == old @now + 1
 
-  is_evacuating = @is_evacuating()
-  var reports = List<(Int, Event)>()
-  for index in 0..@lanes.size {
-    for event in @lanes[index].tick(is_evacuating) { reports.push((index + 1, event)) }
+  // **Reports.** Each lane takes one tick. What its gate reports is added to the journal once, in
+  // order and under its own number, and nothing else is.
+  claim @lanes.size == old @lanes.size
+  claim every index, lane in old @lanes {
+    lane.ticked(old @is_evacuating()) is some((after, events))
+      and identical(@lanes[index], after)
+      and @ledger.events_at(index + 1) == (old @ledger).events_at(index + 1) + events
   }
 
+  claim every lane: Int? {
+    if not (lane is some(number) and 1 <= number <= @lanes.size) {
+      @ledger.events_at(lane) == (old @ledger).events_at(lane)
+    }
+  }
+
+  is_evacuating = @is_evacuating()
   @now += 1
-  for (number, event) in reports { @report(number, event) }
+  for index in 0..@lanes.size {
+    invariant @lanes.size == old @lanes.size
+    invariant every i in index..@lanes.size { identical(@lanes[i], (old @lanes)[i]) }
+    invariant every i in 0..index {
+      (old @lanes)[i].ticked(is_evacuating) is some((after, events))
+        and identical(@lanes[i], after)
+        and @ledger.events_at(i + 1) == (old @ledger).events_at(i + 1) + events
+    }
+
+    invariant every lane: Int? {
+      if not (lane is some(number) and 1 <= number <= index) {
+        @ledger.events_at(lane) == (old @ledger).events_at(lane)
+      }
+    }
+
+    events = @lanes[index].tick(is_evacuating)
+    @ledger.report_all(@now, index + 1, events)
+  }
 }
