@@ -20,11 +20,14 @@ pub shared port Shared = SharedState<Venue>
 
 pub data Lane { gate: Gate = Gate(), crowd: Crowd = Crowd() }
 
+spec fn Lane.is_obstructed(self) -> Bool {
+  beams.any_beside_panels(@crowd.blocked_beams())
+    or beams.any_beside_panels(@gate.faults.failed_beams)
+}
+
 fn Lane.tick(edit self, is_evacuating: Bool) -> List<Event> {
   // The panels don't close on anyone, even one who stepped between them in this very tick.
-  claim if beams.any_beside_panels(@crowd.blocked_beams()) {
-    @gate.panels.opening >= old @gate.panels.opening
-  }
+  claim if @is_obstructed() { @gate.panels.opening >= old @gate.panels.opening }
 
   claim admissions(result) == @gate.grants.spent - old @gate.grants.spent
   claim lapses(result) == @gate.grants.lapsed - old @gate.grants.lapsed
@@ -68,6 +71,15 @@ pub type Venue {
   // for each grant that's no longer pending, and has no others.
   claim every index, lane in @lanes {
     settle_once(@ledger.events_at(index + 1), 0, lane.gate.grants.settled())
+  }
+  // **Safety.** No order and no tick moves panels toward closed while a beam beside them is blocked
+  // or has failed.
+  claim every method {
+    @lanes.size == old @lanes.size and every index, lane in @lanes {
+      if lane.is_obstructed() {
+        lane.gate.panels.opening >= (old @lanes)[index].gate.panels.opening
+      }
+    }
   }
   // **Evacuation.** Whatever else is ordered, every lane is fully open one swing after the order,
   // and stays so while it stands.
@@ -172,7 +184,6 @@ pub fn Venue.tick(edit self) {
 
   // **Reports.** Each lane takes one tick. What its gate reports is added to the journal once, in
   // order and under its own number, and nothing else is.
-  claim @lanes.size == old @lanes.size
   claim every index, lane in old @lanes {
     lane.ticked(old @is_evacuating()) is some((after, events))
       and identical(@lanes[index], after)
@@ -194,6 +205,12 @@ pub fn Venue.tick(edit self) {
       (old @lanes)[i].ticked(is_evacuating) is some((after, events))
         and identical(@lanes[i], after)
         and @ledger.events_at(i + 1) == (old @ledger).events_at(i + 1) + events
+    }
+
+    invariant every i in 0..index {
+      if @lanes[i].is_obstructed() {
+        @lanes[i].gate.panels.opening >= (old @lanes)[i].gate.panels.opening
+      }
     }
 
     invariant every lane: Int? {
