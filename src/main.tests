@@ -1,7 +1,8 @@
 // These tests run the real main on a simulated network and clock, so a wait takes no time and a
 // race can be repeated.
 import tasks
-import server/scenarios { checkpoint, send_sigterm, wait, write_bytes }
+import server/scenarios { checkpoint, close, send_sigterm, wait, write_bytes }
+import ./refusal { Refusal }
 
 with scenarios
 
@@ -74,6 +75,88 @@ test "callers who grant at once each get a grant of their own" {
   with_server(() => {
     answers = simulate(only: [], () => tasks.map_index(3, i => send("client-{i}", "GRANT 1\n")))
     expect answers.sorted() == ["OK grant=1\n", "OK grant=2\n", "OK grant=3\n"]
+  })
+}
+
+// ## Refusals
+
+// All that a caller can see of a server with four lanes, without changing it.
+fn everything() -> Text {
+  seen = send("auditor", "STATUS 1\nSTATUS 2\nSTATUS 3\nSTATUS 4\nTOTALS\nWATCH 1\n")
+  expect seen.lines().count(line => line.starts_with("OK ")) == 6
+  seen
+}
+
+// The lines that lead up to a refusal, and the one that gets it. A new refusal needs a row.
+table cause_of(reason: Refusal) -> (Text, Text) {
+  :unknown_command => ("", "OPEN 1")
+  :bad_arguments   => ("", "WALK 1 in count=5 bag hat")
+  :no_such_lane    => ("", "GRANT 5")
+  :no_such_event   => ("", "WATCH 99")
+  :no_entry        => ("MODE 1 out\n", "GRANT 1")
+  :out_of_service  => ("FAULT 1 beam3\n", "GRANT 1")
+  :evacuating      => ("EVACUATE\n", "GRANT 1")
+  :too_many_grants => ("GRANT 1\n".repeat(999), "GRANT 1")
+  :queue_full      => ("WALK 1 in count=9990\n", "WALK 1 in count=10")
+  :real_clock      => ("", "STEP 60000")
+}
+
+test "each kind of refusal leaves everything as it was" {
+  reason = each(Refusal.all.filter(reason => reason is not :real_clock))
+  (lead_up, line) = cause_of(reason)
+  with_manual_clock(() => {
+    expect not send("a", "GRANT 1\nWALK 1 in\nSTEP 1000\n{lead_up}").contains("ERR")
+    before = everything()
+    expect send("b", "{line}\n") == "ERR {reason.name} {reason.explanation}\n"
+    expect everything() == before
+  })
+}
+
+test "a STEP that's refused doesn't move the real clock" {
+  with_server(() => {
+    expect send("a", "GRANT 1\n{cause_of(:real_clock).1}\n").contains("\nERR real_clock ")
+    expect send("a", "STATUS 1\n").words().has("grants=1")
+  })
+}
+
+test "a WATCH that's refused neither starts a watch nor ends one" {
+  with_manual_clock(() => {
+    refused = "ERR no_such_event there's no event with that number\n"
+    expect send("a", "WATCH 2\nREPAIR 1\n") == "{refused}OK\n"
+    expect send("a", "WATCH\nWATCH 0\nREPAIR 2\n")
+      == "OK next=2\n{refused}EVENT 2 time=0 lane=2 repaired\nOK\n"
+  })
+}
+
+test "a command may fill a line, and one byte more stops it and all that follow" {
+  with_manual_clock(() => {
+    ending = each("\n", "\r\n")
+    expect send("a", "{"GRANT 1".pad_end(1024)}{ending}") == "OK grant=1\n"
+    before = everything()
+    reply = write_bytes("a", "{"GRANT 1".pad_end(1025)}{ending}GRANT 2\n", 1s)
+    expect reply.bytes() == "ERR too_long a line may have 1024 bytes\n" and reply.is_closed()
+    expect everything() == before
+  })
+}
+
+// It might have been GRANT 12.
+test "a line that's cut off isn't carried out" {
+  with_manual_clock(() => {
+    before = everything()
+    expect send("a", "GRANT 1") == ""
+    if each(true, false) { close("a") }
+    wait(2m)
+    expect everything() == before
+  })
+}
+
+test "callers who race for a lane's last grant get one between them" {
+  with_manual_clock(() => {
+    _ = send("a", "GRANT 1\n".repeat(999))
+    answers = simulate(only: [], () => tasks.map_index(3, i => send("client-{i}", "GRANT 1\n")))
+    expect answers.count(answer => answer == "OK grant=1000\n") == 1
+    expect answers.count(answer => answer.starts_with("ERR too_many_grants ")) == 2
+    expect send("a", "TOTALS\n").words().has("granted=1000")
   })
 }
 

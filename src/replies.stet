@@ -44,6 +44,8 @@ fn totals(venue: Venue) -> Text {
 }
 
 pub fn run(edit venue: Venue, command: Command) -> Text {
+  claim if fails { identical(venue, old venue) }
+
   match command {
     :grant(lane) => return "OK grant={venue.grant(lane)}"
     :set_mode(lane, mode) => venue.set_mode(lane, mode)

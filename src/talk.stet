@@ -43,6 +43,13 @@ pub fn handle_connection(edit connection: listener.Connection, clock: ClockKind)
 }
 
 fn Session.respond(edit self, edit connection: listener.Connection, request: Request) -> Text {
+  // **A refused request** commits no change to the venue, and doesn't start or move a watch.
+  claim if fails Refusal(_) {
+    not (shared_state.change returned _)
+      and @next_event == old @next_event
+      and connection.idle_timeout == old connection.idle_timeout
+  }
+
   match request {
     :query(query) => shared_state.read(Shared, state => replies.answer(state, query))
     :command(command) => venue.change(state => replies.run(edit state, command))

@@ -25,6 +25,10 @@ spec fn Lane.is_obstructed(self) -> Bool {
     or beams.any_beside_panels(@gate.faults.failed_beams)
 }
 
+spec fn Lane.has_room_for_grant(self) -> Bool {
+  @gate.mode is :entry | :both and @gate.faults.is_empty() and @gate.grants.pending() < 1000
+}
+
 fn Lane.tick(edit self, is_evacuating: Bool) -> List<Event> {
   // The panels don't close on anyone, even one who stepped between them in this very tick.
   claim if @is_obstructed() { @gate.panels.opening >= old @gate.panels.opening }
@@ -81,6 +85,10 @@ pub type Venue {
       }
     }
   }
+  // **A refused order** changes nothing.
+  claim every method {
+    if fails { identical(self, old self) }
+  }
   // **Evacuation.** Whatever else is ordered, every lane is fully open one swing after the order,
   // and stays so while it stands.
   claim if @evacuating_since is some(since) {
@@ -122,9 +130,14 @@ fn Venue.index_of(self, number: Int) -> Size {
   number - 1
 }
 
+spec fn Venue.has_lane(self, number: Int) -> Bool { 1 <= number <= @lanes.size }
+
 pub fn Venue.lane(self, number: Int) -> read Lane { @lanes[@index_of(number)] }
 
 pub fn Venue.set_mode(edit self, number: Int, mode: Mode) {
+  claim succeeds == @has_lane(number)
+  claim if succeeds { @lanes[number - 1].gate.mode == mode }
+
   index = @index_of(number)
   @lanes[index].gate.set_mode(mode)
   @ledger.report(@now, number, :mode_set(mode))
@@ -132,6 +145,16 @@ pub fn Venue.set_mode(edit self, number: Int, mode: Mode) {
 
 // Returns the new grant's number.
 pub fn Venue.grant(edit self, number: Int) -> Size {
+  claim succeeds
+    == (@has_lane(number)
+      and not @is_evacuating()
+      and (old @lanes)[number - 1].has_room_for_grant())
+  claim if succeeds {
+    result == (old @lanes)[number - 1].gate.grants.issued + 1
+      and @lanes[number - 1].gate.grants.issued == result
+      and @ledger.events_at(number) == (old @ledger).events_at(number) + [:granted(result)]
+  }
+
   index = @index_of(number)
   is_evacuating = @is_evacuating()
   grant = @lanes[index].gate.grant(is_evacuating)
@@ -140,17 +163,24 @@ pub fn Venue.grant(edit self, number: Int) -> Size {
 }
 
 pub fn Venue.send_walkers(edit self, number: Int, script: Script, count: Headcount) {
+  claim succeeds == (@has_lane(number) and (old @lanes)[number - 1].crowd.size() + count <= 10_000)
+
   index = @index_of(number)
   @lanes[index].crowd.add(script, count)
 }
 
 pub fn Venue.break_part(edit self, number: Int, fault: Fault) {
+  claim succeeds == @has_lane(number)
+
   index = @index_of(number)
   @lanes[index].gate.break_part(fault)
   @ledger.report(@now, number, :fault(fault))
 }
 
 pub fn Venue.repair(edit self, number: Int) {
+  claim succeeds == @has_lane(number)
+  claim if succeeds { @lanes[number - 1].gate.faults.is_empty() }
+
   index = @index_of(number)
   @lanes[index].gate.repair()
   @ledger.report(@now, number, :repaired)
@@ -170,6 +200,8 @@ pub fn Venue.evacuate(edit self) {
 }
 
 pub fn Venue.give_all_clear(edit self) {
+  claim succeeds and not @is_evacuating()
+
   if not @is_evacuating() { return }
   @evacuating_since = none
   @ledger.report(@now, none, :all_clear)
