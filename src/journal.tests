@@ -42,5 +42,17 @@ test "the last 100,000 events are kept" {
   }
 
   expect journal.page_from(1) == Page { text: "MISSED 1\n", next_number: 2 }
-  expect journal.page_from(2).text.starts_with("EVENT 2 time=2 lane=1 opened\n")
+
+  var next = 2
+  while next < journal.next_number() {
+    page = journal.page_from(next)
+    for line in page.text.lines() {
+      expect line == "EVENT {next} time={next} lane=1 opened"
+      next += 1
+    }
+
+    expect page.next_number == next and not page.text.is_empty()
+  }
+
+  expect next == 100_002
 }

@@ -71,6 +71,21 @@ test "a manual clock moves only by STEP, and steps that are taken at once add up
   })
 }
 
+test "the real clock doesn't drift, and makes up the ticks that a stall cost it" {
+  with_server(() => {
+    (start, started_at) = (time_ms(), checkpoint().at)
+    wait(5s)
+    scenarios.main_host().pause(5s)
+    wait(10s)
+    passed = time_ms() - start
+    expect (passed - (checkpoint().at - started_at)).abs() <= 20
+  })
+}
+
+fn time_ms() -> Int {
+  send("clock", "TOTALS\n").trim().cut_last('=').1?.to_int() else panic("TOTALS ends with the time")
+}
+
 test "callers who grant at once each get a grant of their own" {
   with_server(() => {
     answers = simulate(only: [], () => tasks.map_index(3, i => send("client-{i}", "GRANT 1\n")))
@@ -169,6 +184,36 @@ test "a watcher is sent what others cause, however long it has been silent" {
     expect send("a", "MODE 3 both\n") == "OK\n"
     expect send("watcher", "") == "EVENT 1 time=0 lane=3 mode to=both\n"
     expect send("watcher", "EVACUATE\n") == "EVENT 2 time=0 lane=all evacuation\nOK\n"
+  })
+}
+
+// The others' steps can come between any two of a caller's lines. So the tailgater is one of a
+// pair, who can't be parted, and two steps are too short for a grant to lapse.
+test "watchers get each event once and in order, while several callers grant, walk and step" {
+  with_manual_clock(() => {
+    for watcher in ["first", "second"] { expect send(watcher, "WATCH\n") == "OK next=1\n" }
+    _ = simulate(only: [], () => tasks.map_index(3, i => {
+      send("client-{i}", "GRANT {i + 1}\nWALK {i + 1} in pair\nSTEP 4000\n")
+    }))
+
+    seen = send("first", "")
+    expect send("second", "") == seen and send("late", "WATCH 1\n") == "{seen}OK next=1\n"
+    for lane in 1..=3 {
+      for event in ["granted grant=1", "opened", "admitted grant=1", "tailgater", "closed"] {
+        expect seen.count(" lane={lane} {event}") == 1
+      }
+    }
+
+    expect send("a", "TOTALS\n").starts_with("OK inside=6 admitted=3 tailgaters=3 ")
+  })
+}
+
+test "a silent watcher is sent events that happen in the same tick" {
+  with_manual_clock(() => {
+    _ = send("watcher", "EVACUATE\nWATCH\n")
+    expect send("a", "STEP 400\n") == "OK time=400\n"
+    expect send("watcher", "")
+      == List.filled_by(4, i => "EVENT {i + 2} time=400 lane={i + 1} opened\n").join("")
   })
 }
 
