@@ -49,6 +49,34 @@ fn rehearse(port: net.Port) {
   expect_fields(ask(port, "TOTALS"), "inside=0 exited=100000 wrong_way=0")
 }
 
+fn time_ms(port: net.Port) -> Int {
+  ask(port, "TOTALS").cut_last('=').1?.to_int() else panic("TOTALS ends with the time")
+}
+
+// Work takes no time in a scene, so only here can an order arrive in the middle of a step. The
+// queues make the step last for seconds, and it's left running for the shutdown to deal with.
+fn evacuate_during_step(port: net.Port) {
+  _ = ask(port, "ALLCLEAR")
+  _ = ask(port, "STEP 400")
+  for lane in 1..=lane_count {
+    expect_fields(ask(port, "STATUS {lane}"), "panels=closed")
+    _ = ask(port, "WALK {lane} out count=10000")
+  }
+
+  start = time_ms(port)
+  socket = net.connect("127.0.0.1", port)
+  var stepper = listener.wrap_outgoing(socket.id(), 120s)
+  stepper.send("STEP 3600000\n")
+  stepper.flush()
+  while time_ms(port) == start {}
+
+  _ = ask(port, "EVACUATE")
+  (open_by, end) = (time_ms(port) + 400, start + 3_600_000)
+  while time_ms(port) < min(open_by, end) {}
+  expect_fields(ask(port, "STATUS {lane_count}"), "panels=open")
+  if time_ms(port) == end { panic("the evacuation waited for the step") }
+}
+
 fn main() {
   program = Env.get("PROGRAM") else panic("PROGRAM isn't set")
   port = settings.port("PORT") else panic("PORT isn't set")
@@ -59,6 +87,7 @@ fn main() {
   if Exec.stream(server, :output)?.next() is none { panic("the server didn't start") }
 
   rehearse(port)
+  evacuate_during_step(port)
 
   // On Windows, :term is a kill.
   stopped = exec.stop(server, :term, 10s)
