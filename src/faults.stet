@@ -5,6 +5,13 @@ pub type Fault = motor | beam(Beam)
 
 pub data Faults { has_motor_failed: Bool = false, failed_beams: Beams = [false; beam_count] }
 
+pub spec fn Faults.has(self, fault: Fault) -> Bool {
+  match fault {
+    :motor => @has_motor_failed
+    :beam(beam) => @failed_beams[beam]
+  }
+}
+
 pub fn Faults.add(edit self, fault: Fault) {
   match fault {
     :motor => @has_motor_failed = true

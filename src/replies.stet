@@ -46,6 +46,13 @@ fn totals(venue: Venue) -> Text {
 pub fn run(edit venue: Venue, command: Command) -> Text {
   claim if fails { identical(venue, old venue) }
 
+  // **Evacuation.** EVACUATE always starts one, and only ALLCLEAR ends it.
+  claim match command {
+    :evacuate => succeeds and venue.is_evacuating()
+    :all_clear => succeeds and not venue.is_evacuating()
+    else => venue.is_evacuating() == (old venue).is_evacuating()
+  }
+
   match command {
     :grant(lane) => return "OK grant={venue.grant(lane)}"
     :set_mode(lane, mode) => venue.set_mode(lane, mode)

@@ -85,6 +85,12 @@ pub type Venue {
       }
     }
   }
+  // **Only a tick** settles a grant or changes the number inside. No order does.
+  claim every method except [tick] {
+    @ledger.totals.inside == old @ledger.totals.inside
+      and @ledger.totals.admitted == old @ledger.totals.admitted
+      and @ledger.totals.unused == old @ledger.totals.unused
+  }
   // **A refused order** changes nothing.
   claim every method {
     if fails { identical(self, old self) }
@@ -171,6 +177,14 @@ pub fn Venue.send_walkers(edit self, number: Int, script: Script, count: Headcou
 
 pub fn Venue.break_part(edit self, number: Int, fault: Fault) {
   claim succeeds == @has_lane(number)
+
+  // One fault never hides another, or the panels could close beside a beam that has failed.
+  claim if succeeds {
+    every other: Fault {
+      @lanes[number - 1].gate.faults.has(other)
+        == (other == fault or (old @lanes)[number - 1].gate.faults.has(other))
+    }
+  }
 
   index = @index_of(number)
   @lanes[index].gate.break_part(fault)
