@@ -44,6 +44,7 @@ pub fn any_beside_panels(flags: Beams) -> Bool {
 // would seem to have stepped in between.
 pub fn bridge(blocked: Beams, failed: Beams) -> Beams {
   claim if not blocked.has(true) { not result.has(true) }
+  claim every beam in 0..beam_count { failed[beam] or result[beam] == blocked[beam] }
 
   var bridged = blocked
   for beam in 0..beam_count {
@@ -67,7 +68,7 @@ fn nearest_working(beam: Beam, failed: Beams) -> Beam? {
 }
 
 pub fn shadows(blocked: Beams) -> List<Shadow> {
-  claim if not blocked.has(true) { result.is_empty() }
+  claim result.is_empty() == not blocked.has(true)
 
   var found = List<Shadow>(), first = 0
   for beam in 0..beam_count {

@@ -58,6 +58,10 @@ pub fn Gate.is_green(self, from: Side, is_evacuating: Bool) -> Bool {
   }
 }
 
+spec fn Gate.can_see_any(self, blocked: Beams) -> Bool {
+  any beam in 0..20 { blocked[beam] and not @faults.failed_beams[beam] }
+}
+
 // Runs the gate for one tick, and returns what happened.
 pub fn Gate.tick(edit self, blocked: Beams, is_evacuating: Bool) -> List<Event> {
   // **Safety.** The panels don't move toward closed while a beam beside them is blocked or failed.
@@ -74,6 +78,9 @@ pub fn Gate.tick(edit self, blocked: Beams, is_evacuating: Bool) -> List<Event> 
   // **Unused grants.** Time only runs out for a grant in an empty lane, and always does there.
   claim @grants.idle_ticks == old @grants.idle_ticks + if @figures.is_empty() { 1 } else { 0 }
   claim if not blocked.has(true) { @figures.is_empty() }
+
+  // Nobody loses a grant while they're standing in the lane.
+  claim if @can_see_any(blocked) { lapses(result) == 0 and not @figures.is_empty() }
 
   // **Backing out.** Of the figures that leave, only those that went through spend a grant. Every
   // other grant is still pending, unless its time is up.
@@ -147,6 +154,7 @@ fn Gate.follow_figures(edit self, blocked: Beams) -> List<Event> {
   }
 
   claim if not blocked.has(true) { @figures.is_empty() }
+  claim if @can_see_any(blocked) { not @figures.is_empty() }
 
   shadows = @read_shadows(blocked)
   gone = tracker.follow(edit @figures, shadows)

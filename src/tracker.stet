@@ -49,7 +49,7 @@ pub spec fn vanished(figures: [Figure], shadows: [Shadow]) -> [Figure] {
 pub fn follow(edit figures: List<Figure>, shadows: [Shadow]) -> List<Figure> {
   claim held_by(figures) + held_by(result) == held_by(old figures)
   claim result == vanished(old figures, shadows)
-  claim if shadows.is_empty() { figures.is_empty() }
+  claim figures.is_empty() == shadows.is_empty()
 
   var present = List<Figure>(), gone = List<Figure>()
   for index, figure in figures {
