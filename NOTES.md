@@ -21,6 +21,7 @@ SPEC.md is a short brief. These are the answers that the program gives until the
 - Permission is decided as someone reaches the panels. A later grant, change of mode, fault or evacuation doesn't alter it.
 - A failed beam is read as the next one toward the panels. So if the first beam beside them has failed, permission is decided 10 cm later, and someone who is leaving and is caught there by the all-clear is reported as going the wrong way.
 - A lane refuses new grants while it has a fault, isn't set for entry or is being evacuated. Those that it has stay pending, and lapse as usual.
+- The panels stay open for anyone who has reached them, with permission or without, so that they can back out. They close for the next person without permission only once that person has blocked four beams.
 - A failed motor leaves the panels where they are. An evacuation opens them by their springs, and they then stay open until it's repaired.
 - A failed beam beside the panels keeps them open if they aren't shut, but doesn't open them if they are.
 - In an evacuation, people who were to enter back out or leave the queue, unless they've reached the panels or are scripted as tailgaters. Those who never stepped in aren't reported.

@@ -1,6 +1,6 @@
 // Plays generated crowds and orders at one lane, and compares what the gate reports, from its beams
 // alone, with where the people really went.
-import ./beams { Beam }
+import ./beams { Beam, Side }
 import ./orders { Action, Person }
 import ./walker { Gap, Pace, lane_length }
 import ./witness { Witness }
@@ -183,4 +183,51 @@ test "a dense crowd is counted exactly while one beam after another fails" (
 
   trial.finish()
   expect trial.reported == trial.real
+}
+
+// ## Cases that a long search found, in which something that has been reported shows again
+
+const leaver = Person {
+  from: :inside,
+  pace: :normal,
+  is_pair: false,
+  bag_gap: none,
+  tailgate_gap: none,
+  stop: none,
+  turn_at: none,
+}
+
+test "nobody is counted twice if an end beam is repaired just as they leave" {
+  person = Person {
+    ..leaver,
+    from: each(Side.all),
+    pace: :run,
+    bag_gap: each(none, some(20)),
+    tailgate_gap: 20,
+    turn_at: each(none, some(199)),
+  }
+
+  (beam, mode) = (each(0, 19), each(Mode.entry, :both))
+  for ticks in 0..=60 {
+    var trial = Trial { is_evacuating: true }
+    trial.act(:set_mode(mode))
+    trial.act(:break_part(:beam(beam)))
+    trial.play(:walk(person), 20)
+    trial.play(:set_evacuating(false), u8(ticks))
+    trial.finish()
+    expect trial.reported == trial.real
+  }
+}
+
+test "a case that shows again like that doesn't open the panels for someone without permission" {
+  var trial = Trial {}
+  trial.act(:walk(leaver))
+  trial.act(:walk(Person { ..leaver, pace: :slow, is_pair: true, bag_gap: 20 }))
+  trial.act(:walk(Person { ..leaver, pace: :brisk }))
+  trial.play(:set_mode(:both), 147)
+  trial.play(:set_mode(:entry), 2)
+  trial.play(:grant, 199)
+  trial.play(:break_part(:beam(0)), 2)
+  trial.finish()
+  expect trial.reported == Traffic { people_out: 3, bags: 1 }
 }

@@ -1,6 +1,7 @@
 // A model of one lane, for tests. A witness knows what a gate can't: who is a person, a pair or a
 // case, and where each of them really is. From that and the rules in README.md and NOTES.md, it
-// says exactly what the gate has to report in each tick. It calls none of the gate's code.
+// says exactly what the gate has to report in each tick, and how its panels have to move. It calls
+// none of the gate's code.
 import ./beams { Beam, Side }
 import ./events { Event, Passage }
 import ./faults { Fault }
@@ -23,10 +24,15 @@ data Visit {
   heading: Heading = :onward,
   widest: Int = 0,
   permitted: Int? = none,  // how many of them may pass, once they've reached the panels
+  bag_stage: Stage = :approaching,
   is_reported: Bool = false,
-  is_bag_reported: Bool = false,
   has_left: Bool = false,
 }
+
+// A person, a pair or a case that's blocking beams. `is_person` is false until they've blocked
+// four.
+data Sight { from: Side, is_person: Bool, stage: Stage }
+type Stage = approaching | reached_panels | reported
 
 data Grant { number: Int, empty_ticks: Int = 0 }
 
@@ -75,7 +81,7 @@ fn Witness.has_fault(self) -> Bool { @has_motor_failed or @failed_beam is not no
 
 // ## Ticks
 
-// Looks at the lane after a tick, and returns what the gate must have reported in it.
+// Looks at the lane after a tick, checks its panels, and returns what the gate must have reported.
 pub fn Witness.tick(
   edit self,
   walkers: [Walker],
@@ -83,16 +89,18 @@ pub fn Witness.tick(
   is_evacuating: Bool,
 ) -> List<Event> {
   @follow(walkers, is_evacuating)
-  var events = List<Event>(), is_empty = true
+  var events = List<Event>(), sights = List<Sight>()
   for index in 0..@visits.size {
     var visit = @visits[index]
-    if @observe(edit visit, edit events, is_evacuating) { is_empty = false }
+    if @observe_people(edit visit, edit events, is_evacuating) is some(sight) { sights.push(sight) }
+    if @observe_bag(edit visit, edit events) is some(sight) { sights.push(sight) }
     @visits[index] = visit
   }
 
   @visits.retain(visit => not visit.has_left)
-  if is_empty { events.append(@age_grants()) }
-  events + @watch_panels(opening, is_evacuating)
+  if sights.is_empty() { events.append(@age_grants()) }
+  expect opening == (@opening + @swing_due(sights, is_evacuating)).clamp(0, fully_open)
+  events + @watch_panels(opening)
 }
 
 // Moves each visit to where its walker now is, and starts one for whoever has stepped in.
@@ -128,16 +136,15 @@ fn Visit.has_become(self, walker: Walker) -> Bool {
     and (walker.heading is not :onward or (@heading is :onward and moved >= 0))
 }
 
-// Adds what's due for this visit, and returns whether the beams can see any of it.
-fn Witness.observe(
+// Adds what's due for this visit's people, and returns what the beams can see of them.
+fn Witness.observe_people(
   edit self,
   edit visit: Visit,
   edit events: List<Event>,
   is_evacuating: Bool,
-) -> Bool {
+) -> Sight? {
   script = visit.script
-  rear = visit.front - 40 * headcount(script)
-  seen = @beams_between(rear, visit.front, script.from)
+  seen = @beams_between(visit.rear(), visit.front, script.from)
   visit.widest = max(visit.widest, seen.size)
 
   if visit.permitted is none and seen.any(beam => beam >= panel_beam) {
@@ -160,14 +167,49 @@ fn Witness.observe(
     }
   }
 
-  gap = script.bag_gap else return not seen.is_empty()
-  is_bag_seen = not @beams_between(rear - gap - 20, rear - gap, script.from).is_empty()
-  if rear - gap >= 200 and not is_bag_seen and not visit.is_bag_reported {
-    events.push(:luggage)
-    visit.is_bag_reported = true
+  if seen.is_empty() { return none }
+  if visit.is_reported { return visit.glimpse() }
+  stage: Stage = if visit.permitted is none { :approaching } else { :reached_panels }
+  Sight { from: script.from, is_person: visit.widest >= 4, stage }
+}
+
+// The same, for their case.
+fn Witness.observe_bag(self, edit visit: Visit, edit events: List<Event>) -> Sight? {
+  (from, front) = (visit.script.from, try visit.bag_front())
+  seen = @beams_between(front - 20, front, from)
+  if visit.bag_stage is :reported {
+    return if seen.is_empty() { none } else { visit.glimpse() }
   }
 
-  is_bag_seen or not seen.is_empty()
+  if seen.is_empty() {
+    if front >= 200 { events.push(:luggage) }
+    visit.bag_stage = if front >= 200 { :reported } else { :approaching }
+    return none
+  }
+
+  if seen.any(beam => beam >= panel_beam) { visit.bag_stage = :reached_panels }
+  Sight { from, is_person: false, stage: visit.bag_stage }
+}
+
+// What has left past a failed end beam shows again if that's repaired at once. No gate could tell
+// it from a foot that's coming in by that end.
+fn Visit.glimpse(self) -> Sight {
+  is_at_outside_end = (@heading is :onward) == (@script.from is :inside)
+  from: Side = if is_at_outside_end { :outside } else { :inside }
+  Sight { from, is_person: false, stage: :reported }
+}
+
+fn Visit.rear(self) -> Int { @front - 40 * headcount(@script) }
+
+fn Visit.bag_front(self) -> Int? { @rear() - (try @script.bag_gap) }
+
+fn Visit.is_beside_panels(self) -> Bool {
+  overlaps_panels(@rear(), @front)
+    or (@bag_front() is some(front) and overlaps_panels(front - 20, front))
+}
+
+fn overlaps_panels(rear: Int, front: Int) -> Bool {
+  front > panel_beam_cm and rear <= 200 - panel_beam_cm
 }
 
 fn headcount(script: Script) -> Int {
@@ -215,11 +257,32 @@ fn Witness.age_grants(edit self) -> List<Event> {
   lapsed.map(grant => Event.unused(grant.number))
 }
 
-// The witness doesn't say when the panels should move, but only what to report when they do.
-fn Witness.watch_panels(edit self, opening: Int, is_evacuating: Bool) -> List<Event> {
-  moved = opening - @opening
-  expect moved.abs() <= if @has_motor_failed and not is_evacuating { 0 } else { 1 }
+// ## The panels
 
+// Returns 1 if the panels have to swing toward open, -1 if toward closed, and 0 if neither.
+fn Witness.swing_due(self, sights: [Sight], is_evacuating: Bool) -> Int {
+  if is_evacuating { return 1 }
+  if @has_motor_failed { return 0 }
+
+  is_blind = @failed_beam is some(beam) and 8 <= beam <= 11
+  if @opening > 0 and (is_blind or @visits.any(visit => visit.is_beside_panels())) { return 1 }
+  if @is_wanted_open(sights) { 1 } else { -1 }
+}
+
+// `sights` begins with whatever is furthest along the lane.
+fn Witness.is_wanted_open(self, sights: [Sight]) -> Bool {
+  if sights.first_where(sight => sight.stage is :approaching) is some(next) and next.is_person {
+    return @may_pass(next.from)
+  }
+
+  @may_pass(:outside)
+    or sights.any(sight => sight.stage is :reached_panels or @may_pass(sight.from))
+}
+
+fn Witness.may_pass(self, from: Side) -> Bool { @allowance(Script { from }, false) > 0 }
+
+fn Witness.watch_panels(edit self, opening: Int) -> List<Event> {
+  moved = opening - @opening
   var events = List<Event>()
   if moved > 0 and @is_closing { events.push(:reversed) }
   if moved > 0 and opening == fully_open { events.push(:opened) }
