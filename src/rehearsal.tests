@@ -1,5 +1,5 @@
 // Plays generated lines at a whole venue, with a witness in each lane. The replies, the events that
-// a watcher gets and TOTALS all have to be just what the witnesses say, word for word.
+// a watcher gets, STATUS and TOTALS all have to be just what the witnesses say, word for word.
 import ./events { Event }
 import ./orders { Action, Person, mode_word, part_word }
 import ./protocol
@@ -35,7 +35,9 @@ fn Rehearsal.send(edit self, line: Str) -> Text {
 
 fn Rehearsal.order(edit self, lane: LaneNumber, action: Action) {
   // A witness only answers for one failed beam.
-  if action is :break_part(:beam(_)) { @order(lane, :repair) }
+  if action is :break_part(:beam(_)) and @witnesses[lane - 1].has_failed_beam() {
+    @order(lane, :repair)
+  }
 
   var walkers = @walker_counts()
   if action is :walk(_) { walkers[lane - 1] += 1 }
@@ -142,8 +144,9 @@ fn Rehearsal.check(edit self) {
 
   var pending = 0
   for lane in 1..=lane_count {
-    grants =
-      @send("STATUS {lane}").words().filter_map(word => word.strip_prefix("grants=")?.to_int())
+    status = @send("STATUS {lane}")
+    expect status == @witnesses[lane - 1].status(@walker_counts()[lane - 1])
+    grants = status.words().filter_map(word => word.strip_prefix("grants=")?.to_int())
     pending += grants[0]
   }
 

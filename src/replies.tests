@@ -281,6 +281,14 @@ test "a lane with a fault lets nobody through until it's repaired" {
     == "repaired, opened, exited inside=0, closed"
 }
 
+test "faults add up, and one repair mends them all" {
+  var venue = Venue(2)
+  _ = venue.send("FAULT 1 beam12; FAULT 1 motor; FAULT 1 beam3; FAULT 1 beam3; FAULT 2 beam0")
+  expect venue.status("faults") == "motor,beam3,beam12"
+  _ = venue.send("REPAIR 1")
+  expect (venue.status("faults"), venue.status("faults", 2)) == ("none", "beam0")
+}
+
 test "open panels stay open while a beam beside them has failed" {
   var venue = Venue(1)
   beam = each(0..20)

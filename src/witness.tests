@@ -6,6 +6,7 @@ import ./beams { Beam, Side }
 import ./events { Event, Passage }
 import ./faults { Fault }
 import ./gate { Mode }
+import ./orders { mode_word }
 import ./refusal { Refusal }
 import ./walker { Heading, Script, Walker }
 
@@ -44,7 +45,7 @@ pub type Witness {
   grants: List<Grant> = [],  // those that are pending, oldest first
   visits: List<Visit> = [],
   opening: Int = 0,
-  is_closing: Bool = false,
+  swing: Int = 0,  // the last result of `swing_due`
 }
 
 pub fn Witness.new() -> Witness { Witness {} }
@@ -77,6 +78,8 @@ pub fn Witness.grant(edit self, is_evacuating: Bool) -> Int {
   @issued
 }
 
+pub fn Witness.has_failed_beam(self) -> Bool { @failed_beam is not none }
+
 fn Witness.has_fault(self) -> Bool { @has_motor_failed or @failed_beam is not none }
 
 // ## Ticks
@@ -99,8 +102,9 @@ pub fn Witness.tick(
 
   @visits.retain(visit => not visit.has_left)
   if sights.is_empty() { events.append(@age_grants()) }
-  expect opening == (@opening + @swing_due(sights, is_evacuating)).clamp(0, fully_open)
-  events + @watch_panels(opening)
+  events.append(@swing_panels(@swing_due(sights, is_evacuating)))
+  expect opening == @opening
+  events
 }
 
 // Moves each visit to where its walker now is, and starts one for whoever has stepped in.
@@ -203,14 +207,13 @@ fn Visit.rear(self) -> Int { @front - 40 * headcount(@script) }
 
 fn Visit.bag_front(self) -> Int? { @rear() - (try @script.bag_gap) }
 
-fn Visit.is_beside_panels(self) -> Bool {
-  overlaps_panels(@rear(), @front)
-    or (@bag_front() is some(front) and overlaps_panels(front - 20, front))
+// Whether they or their case really stand in a beam, which is numbered from the outside.
+fn Visit.blocks(self, beam: Int) -> Bool {
+  at = if @script.from is :outside { 10 * beam + 5 } else { 195 - 10 * beam }
+  @rear() <= at < @front or (@bag_front() is some(front) and front - 20 <= at < front)
 }
 
-fn overlaps_panels(rear: Int, front: Int) -> Bool {
-  front > panel_beam_cm and rear <= 200 - panel_beam_cm
-}
+fn Witness.is_blocked(self, beam: Int) -> Bool { @visits.any(visit => visit.blocks(beam)) }
 
 fn headcount(script: Script) -> Int {
   if script.is_pair { 2 } else { 1 }
@@ -264,8 +267,8 @@ fn Witness.swing_due(self, sights: [Sight], is_evacuating: Bool) -> Int {
   if is_evacuating { return 1 }
   if @has_motor_failed { return 0 }
 
-  is_blind = @failed_beam is some(beam) and 8 <= beam <= 11
-  if @opening > 0 and (is_blind or @visits.any(visit => visit.is_beside_panels())) { return 1 }
+  is_obstructed = [8, 9, 10, 11].any(beam => @failed_beam == beam or @is_blocked(beam))
+  if is_obstructed and @opening > 0 { return 1 }
   if @is_wanted_open(sights) { 1 } else { -1 }
 }
 
@@ -281,12 +284,34 @@ fn Witness.is_wanted_open(self, sights: [Sight]) -> Bool {
 
 fn Witness.may_pass(self, from: Side) -> Bool { @allowance(Script { from }, false) > 0 }
 
-fn Witness.watch_panels(edit self, opening: Int) -> List<Event> {
-  moved = opening - @opening
+fn Witness.swing_panels(edit self, swing: Int) -> List<Event> {
+  opening = (@opening + swing).clamp(0, fully_open)
   var events = List<Event>()
-  if moved > 0 and @is_closing { events.push(:reversed) }
-  if moved > 0 and opening == fully_open { events.push(:opened) }
-  if moved < 0 and opening == 0 { events.push(:closed) }
-  (@opening, @is_closing) = (opening, moved < 0 and opening > 0)
+  if swing > 0 and @panels_word() == "closing" { events.push(:reversed) }
+  if opening > @opening and opening == fully_open { events.push(:opened) }
+  if opening < @opening and opening == 0 { events.push(:closed) }
+  (@opening, @swing) = (opening, swing)
   events
+}
+
+// ## Status
+
+// Returns the reply that STATUS must get. The witness can't see the queue, so it's told `walkers`.
+pub fn Witness.status(self, walkers: Int) -> Text {
+  picture = List.filled_by(20, beam => if @is_blocked(beam) { "#" } else { "." }).join("")
+  faults: Text = match (@has_motor_failed, @failed_beam) {
+    (false, none) => "none"
+    (true, none) => "motor"
+    (false, some(beam)) => "beam{beam}"
+    (true, some(beam)) => "motor,beam{beam}"
+  }
+
+  "OK mode={mode_word(@mode)} panels={@panels_word()} grants={@grants.size} "
+    + "walkers={walkers} beams={picture} faults={faults}"
+}
+
+fn Witness.panels_word(self) -> Text {
+  if @opening == 0 { return "closed" }
+  if @opening == fully_open { return "open" }
+  if @swing > 0 { "opening" } else if @swing < 0 { "closing" } else { "ajar" }
 }
