@@ -43,6 +43,22 @@ test "a line that's too long is refused" {
   })
 }
 
+test "a connection that isn't watching is closed after an hour of silence" {
+  with_manual_clock(() => {
+    expect send("a", "REPAIR 1\n") == "OK\n"
+    wait(59m)
+    expect not write_bytes("a", "", 1s).is_closed()
+    wait(2m)
+    expect write_bytes("a", "", 1s).is_closed()
+  })
+}
+
+test "the server doesn't start with no lanes, or with more than a hundred" {
+  with_manual_clock(() => {
+    expect scenarios.run_command("--port 8091 --lanes {each(0, 101)}").exit_code == 2
+  })
+}
+
 test "a shutdown doesn't wait for an idle client" {
   with_server(() => {
     expect send("a", "MODE 1 both\n") == "OK\n"

@@ -39,6 +39,9 @@ fn Venue.status(self, name: Str, lane: Int = 1) -> Text {
   word.trim_prefix("{name}=")
 }
 
+// How far the first walker in lane 1 has got, in centimeters.
+fn Venue.front(self) -> Int { @lane(1).crowd.walkers[0].front }
+
 test "bad arguments are refused" {
   var venue = Venue(2)
   expect venue.send(each("STATUS 0", "STATUS 3", "MODE 3 in")) == "ERR no_such_lane"
@@ -72,6 +75,8 @@ test "bad arguments are refused" {
     expect venue.send(line) == "ERR bad_arguments"
   }
 }
+
+expect protocol.parse("STEP 3600000") == :step(180_000)
 
 // ## Grants
 
@@ -108,6 +113,23 @@ test "someone with no grant waits at the panels, and gives up after ten seconds"
   expect venue.status("walkers") == "0"
 }
 
+test "someone gives up when they've stood at the panels for just ten seconds" {
+  var venue = Venue(1)
+  _ = venue.send("WALK 1 in; STEP 840")
+  for (step, front) in [(20, 84), (10_000, 84), (20, 82)] {
+    _ = venue.send("STEP {step}")
+    expect venue.front() == front
+  }
+}
+
+test "each pace has its speed" {
+  var venue = Venue(1)
+  (option, cm_per_second) =
+    each(("pace=slow", 50), ("", 100), ("pace=normal", 100), ("pace=brisk", 150), ("pace=run", 300))
+  _ = venue.send("WALK 1 in {option}; STEP 20; STEP 200")  // They step in during the first tick.
+  expect venue.front() == cm_per_second / 5
+}
+
 test "a lane opens for someone who is leaving only if it's set for that" {
   var venue = Venue(1)
   (mode, phase) = each(("out", "open"), ("both", "open"), ("in", "closed"), ("closed", "closed"))
@@ -126,6 +148,7 @@ test "the panels close on someone with no grant as soon as the beams beside them
 test "a lane's queue holds ten thousand" {
   var venue = Venue(1)
   expect venue.send("WALK 1 in count=10000; WALK 1 out") == "ERR queue_full"
+  expect venue.status("walkers") == "10000"
 }
 
 // ## Passages
@@ -172,6 +195,15 @@ test "someone who has been let through is admitted, whatever is ordered after th
 }
 
 // ## Stopping and turning back
+
+test "a stop lasts for just its time" {
+  var venue = Venue(1)
+  _ = venue.send("WALK 1 in stop=40,1000")
+  for (step, front) in [(400, 38), (20, 40), (1000, 40), (20, 42)] {
+    _ = venue.send("STEP {step}")
+    expect venue.front() == front
+  }
+}
 
 test "someone who backs out leaves the grant for another try, however far they got" {
   var venue = Venue(1)
@@ -318,6 +350,23 @@ test "a lane isn't jammed for good when two failed beams make it shut out someon
   expect venue.status("panels") == "closed" and venue.status("beams") == "......##......####.."
   expect venue.play("REPAIR 1; STEP 11000").contains("admitted grant=1 inside=1")
   expect venue.status("walkers") == "0"
+}
+
+test "someone who is shut in by a fault waits for the repair, however long that takes" {
+  var venue = Venue(1)
+  _ = venue.send("GRANT 1; WALK 1 in stop=200,2000 turn=200; WALK 1 in; STEP 4000; FAULT 1 motor")
+  expect venue.play("STEP 60000") == "turned_back to=outside"  // The one behind gives way.
+  expect venue.play("REPAIR 1; STEP 10000")
+    == "repaired, opened, turned_back to=outside, admitted grant=1 inside=1, closed"
+}
+
+test "a steward comes ten seconds after the repair, and not before it" {
+  var venue = Venue(1)
+  _ = venue.send("GRANT 1; WALK 1 in bag=51; STEP 1000; FAULT 1 beam0; FAULT 1 beam1; STEP 60000")
+  _ = venue.send("REPAIR 1; STEP 9980")
+  expect venue.status("walkers") == "1"
+  _ = venue.send("STEP 20")
+  expect venue.status("walkers") == "0" and venue.ledger.totals.inside == 1
 }
 
 // ## Evacuation
