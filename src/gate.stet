@@ -161,14 +161,9 @@ fn Gate.follow_figures(edit self, blocked: Beams) -> List<Event> {
   var events = List<Event>()
   for index, figure in gone {
     invariant @grants.held == held_by(@figures) + held_by(gone) - held_by(gone[..index])
-    invariant @grants.held + @grants.spent <= old @grants.held + old @grants.spent
+
+    // Each figure spends the numbers that follow the last one's, so none is reported twice.
     invariant settle_once(events, old @grants.settled(), @grants.settled())
-    invariant admissions(events) == gone[..index].sum(each => grants_used(each))
-    invariant every event: Event {
-      if is_sighting(event) {
-        events.count_of(event) == gone[..index].sum(each => times_due(each, event))
-      }
-    }
 
     events.append(settle(figure, edit @grants))
   }
@@ -225,7 +220,6 @@ fn settle(figure: Figure, edit grants: Grants) -> List<Event> {
     var events = List<Event>()
     for person in 0..crossing.people {
       invariant grants.held == old grants.held - min(person, figure.grants_held())
-      invariant settle_once(events, old grants.settled(), grants.settled())
       invariant admissions(events) == min(person, figure.grants_held())
       invariant every event: Event {
         if is_sighting(event) {

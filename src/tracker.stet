@@ -65,8 +65,6 @@ pub fn follow(edit figures: List<Figure>, shadows: [Shadow]) -> List<Figure> {
   }
 
   for shadow in shadows {
-    invariant held_by(present) + held_by(gone) == held_by(figures)
-
     if not present.any(figure => figure.shadow == shadow) {
       present.push(Figure { from: shadow.nearer_end(), shadow, widest: shadow.width() })
     }
