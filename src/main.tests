@@ -59,6 +59,10 @@ test "the server doesn't start with no lanes, or with more than a hundred" {
   })
 }
 
+test "a second server on the same port fails" {
+  with_manual_clock(() => { expect scenarios.run_command("--port 8090").exit_code == 1 })
+}
+
 test "a shutdown doesn't wait for an idle client" {
   with_server(() => {
     expect send("a", "MODE 1 both\n") == "OK\n"
