@@ -79,16 +79,23 @@ A request is one line of up to 1,024 bytes. The reply is `OK …`, or `ERR reaso
 | `mode to=M`, `fault part=P`, `repaired`, `evacuation`, `all_clear` | A caller gave that order. The last two have `lane=all`. |
 
 ## What's proved
-These hold for any readings of the beams, and any faults.
-- In a tick, the panels never move toward closed while a beam beside them is blocked or has failed.
-- An evacuation order is always taken. From 400 ms after it, on the simulation's clock, every lane is fully open until the all-clear, whatever else is ordered.
-- Each admission that a gate reports spends one grant, and nothing else spends one. A gate reports as many unused grants as lapse. Every grant that was issued is spent, lapsed or still pending, and one that's settled never comes back.
-- Whatever the gate sees leave by the end at which it came in makes no passage, and its grant is available again.
-- The number inside changes only by a reported passage, and then by one, except that it stays at 0 if someone leaves an empty venue.
+These hold for any readings of the beams, any faults and any orders. Each says where its proof stops.
+- **The panels.** No tick and no order moves them toward closed while a beam beside them is blocked or has failed. Which beams a scripted person blocks is only tested.
+- **Evacuation.** `EVACUATE` is always taken, and only `ALLCLEAR` ends it. From 400 ms after it, on the simulation's clock, every lane is fully open. That the clock keeps going is only tested.
+- **One grant, one passage.** Each admission spends one grant, and nothing else spends one. Each grant that's no longer pending has been reported just once, by its lane and its number, as admitted or as unused. None lapses while a working beam in its lane is blocked. The moment at which one lapses is only tested.
+- **Backing out.** Whatever a gate sees leave by the end at which it came in makes no passage, and spends no grant. Once the lane is empty, no pending grant is still set aside for anyone.
+- **Tailgaters and luggage.** Whatever a gate sees leave is reported just as the gate judged it, and nothing else is reported as a person or a case. For this and for backing out, whether the gate saw and judged rightly is only tested.
+- **Reports.** In a tick, what each gate reports is added to the journal once, in order and under its own lane, and nothing else is. Keeping the journal's last 100,000 events, wording them and sending them to watchers are only tested.
+- **Totals.** Each count is the number of such events that have been added to the journal, and `granted` is `admitted` plus `unused` plus what's pending in all the lanes. The number inside changes only by a reported passage, and then by one, except that it stays at 0 if someone leaves an empty venue. Wording the reply to `TOTALS` is only tested.
+- **Refusals.** A request that has been read and is then refused changes nothing in the venue, and doesn't start or move a watch. An order for a lane that exists is refused only if it's a `WALK` that doesn't fit in the queue, or a `GRANT` for a lane that has 1,000, has a fault, isn't set for entry or is being evacuated. Reading a line into a request is only tested.
+
+The proofs are about calls that return. Nothing proves that the server never panics: indexes, arithmetic and preconditions that aren't proved safe are checked at run time.
 
 ## What's only tested
-- That the gate reads the beams rightly: who went through, who backed out, and what was luggage. Generated crowds are compared with where the people really went, and the counts have to match exactly with up to one failed beam in the lane. With more, it may miscount.
-- When the panels open and close otherwise, when grants lapse, and that no lane jams for good.
-- The protocol, that each of a gate's reports reaches the totals and the watchers, keeping up with the real clock, and callers who act at once. A script fills and evacuates a stadium of 100,000 through the built server.
+- **That a gate reads its beams rightly.** Generated crowds and orders are played beside a witness (src/witness.tests), a model that knows where everyone really is. In every tick, each report and the position of the panels have to be just what it says. With two or more failed beams in a lane the gate may miscount, and the generated tests only check that the panels hit nobody, each grant is reported once and the lane doesn't jam for good.
+- **What callers are told.** With a witness in each of three lanes, the replies to generated orders, the events, `STATUS` and `TOTALS` have to match word for word.
+- **The protocol.** The server is given generated lines, damaged ones and raw bytes, beside a copy of the venue that gets only the accepted ones. The two share a parser, so which lines are refused rests on examples.
+- **By examples:** how scripted people walk and wait, callers and watchers who act at once, and keeping up with the real clock.
+- **At full size.** A script fills and evacuates a stadium of 100,000 through the built server, and orders an evacuation in the middle of an hour's `STEP`.
 
-Indexes and arithmetic that aren't proved safe are checked at run time.
+The reply to a caller who finds the server full of connections isn't tested.
