@@ -79,7 +79,7 @@ A request is one line of up to 1,024 bytes. The reply is `OK …`, or `ERR reaso
 | `mode to=M`, `fault part=P`, `repaired`, `evacuation`, `all_clear` | A caller gave that order. The last two have `lane=all`. |
 
 ## What's proved
-These hold for any readings of the beams, any faults and any orders. Each says where its proof stops.
+These hold for any readings of the beams, any faults and any orders. That a caller's line is read rightly, and reaches the venue as that order, is only tested. Each says where else its proof stops.
 - **The panels.** No tick and no order moves them toward closed while a beam beside them is blocked or has failed. Which beams a scripted person blocks is only tested.
 - **Evacuation.** `EVACUATE` is always taken, and only `ALLCLEAR` ends it. From 400 ms after it, on the simulation's clock, every lane is fully open. That the clock keeps going is only tested.
 - **One grant, one passage.** Each admission spends one grant, and nothing else spends one. Each grant that's no longer pending has been reported just once, by its lane and its number, as admitted or as unused. None lapses while a working beam in its lane is blocked. The moment at which one lapses is only tested.
@@ -87,7 +87,7 @@ These hold for any readings of the beams, any faults and any orders. Each says w
 - **Tailgaters and luggage.** Whatever a gate sees leave is reported just as the gate judged it, and nothing else is reported as a person or a case. For this and for backing out, whether the gate saw and judged rightly is only tested.
 - **Reports.** In a tick, what each gate reports is added to the journal once, in order and under its own lane, and nothing else is. Keeping the journal's last 100,000 events, wording them and sending them to watchers are only tested.
 - **Totals.** Each count is the number of such events that have been added to the journal, and `granted` is `admitted` plus `unused` plus what's pending in all the lanes. The number inside changes only by a reported passage, and then by one, except that it stays at 0 if someone leaves an empty venue. Wording the reply to `TOTALS` is only tested.
-- **Refusals.** A request that has been read and is then refused changes nothing in the venue, and doesn't start or move a watch. An order for a lane that exists is refused only if it's a `WALK` that doesn't fit in the queue, or a `GRANT` for a lane that has 1,000, has a fault, isn't set for entry or is being evacuated. Reading a line into a request is only tested.
+- **Refusals.** A request that has been read and is then refused changes nothing in the venue, and doesn't start or move a watch. The venue refuses an order for a lane that exists only if it's a `WALK` that doesn't fit in the queue, or a `GRANT` for a lane that has 1,000, has a fault, isn't set for entry or is being evacuated.
 
 The proofs are about calls that return. Nothing proves that the server never panics: indexes, arithmetic and preconditions that aren't proved safe are checked at run time.
 
