@@ -344,6 +344,13 @@ test "people and luggage are still counted out past any one failed beam" {
     == (8, 2, 0)
 }
 
+test "a case that's pulled past two failed beams doesn't use the next person's grant" {
+  var venue = Venue(1)
+  _ = venue.send("GRANT 1; GRANT 1; WALK 1 in bag=80; STEP 1000; FAULT 1 beam0; FAULT 1 beam1")
+  expect venue.play("STEP 700; REPAIR 1; STEP 8000")
+    == "repaired, admitted grant=1 inside=1, luggage"
+}
+
 test "a lane isn't jammed for good when two failed beams make it shut out someone's luggage" {
   var venue = Venue(1)
   _ = venue.send("GRANT 1; WALK 1 in bag=51; STEP 1000; FAULT 1 beam0; FAULT 1 beam1; STEP 2000")
