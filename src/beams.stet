@@ -19,7 +19,13 @@ pub type Side = outside | inside
 // A run of neighboring beams that are all blocked.
 pub data Shadow { first: Beam, last: Beam } where first <= last
 
-pub fn Shadow.width(self) -> Size { @last - @first + 1 }
+// Failed beams at a shadow's edges are only guessed to be blocked, so together they count as one.
+pub fn Shadow.width(self, failed: Beams) -> Size {
+  has_failed = failed[@first..@last + 1]
+  first_working = has_failed.find_where(flag => not flag) else return 1
+  last_working = has_failed.find_last_where(flag => not flag) else panic("one of them works")
+  min(has_failed.size, last_working - first_working + 2)
+}
 
 pub fn Shadow.nearer_end(self) -> Side {
   if @first + @last < beam_count { :outside } else { :inside }

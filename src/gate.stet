@@ -157,7 +157,7 @@ fn Gate.follow_figures(edit self, blocked: Beams) -> List<Event> {
   claim if @can_see_any(blocked) { not @figures.is_empty() }
 
   shadows = @read_shadows(blocked)
-  gone = tracker.follow(edit @figures, shadows)
+  gone = tracker.follow(edit @figures, shadows, @faults.failed_beams)
   var events = List<Event>()
   for index, figure in gone {
     invariant @grants.held == held_by(@figures) + held_by(gone) - held_by(gone[..index])

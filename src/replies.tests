@@ -351,9 +351,13 @@ test "a case that's pulled past two failed beams doesn't use the next person's g
     == "repaired, admitted grant=1 inside=1, luggage"
 }
 
-test "a lane isn't jammed for good when two failed beams make it shut out someone's luggage" {
+// These beams hide the gap between a case and the foot behind it, so the two look like a person.
+const misread_case = "GRANT 1; WALK 1 in bag=51; WALK 1 in turn=20; STEP 1000; "
+  + "FAULT 1 beam2; FAULT 1 beam3; FAULT 1 beam4"
+
+test "a lane isn't jammed for good when failed beams make it shut out someone's luggage" {
   var venue = Venue(1)
-  _ = venue.send("GRANT 1; WALK 1 in bag=51; STEP 1000; FAULT 1 beam0; FAULT 1 beam1; STEP 2000")
+  _ = venue.send("{misread_case}; STEP 2000")
   expect venue.status("panels") == "closed" and venue.status("beams") == "......##......####.."
   expect venue.play("REPAIR 1; STEP 11000").contains("admitted grant=1 inside=1")
   expect venue.status("walkers") == "0"
@@ -369,7 +373,7 @@ test "someone who is shut in by a fault waits for the repair, however long that 
 
 test "a steward comes ten seconds after the repair, and not before it" {
   var venue = Venue(1)
-  _ = venue.send("GRANT 1; WALK 1 in bag=51; STEP 1000; FAULT 1 beam0; FAULT 1 beam1; STEP 60000")
+  _ = venue.send("{misread_case}; STEP 60000")
   _ = venue.send("REPAIR 1; STEP 9980")
   expect venue.status("walkers") == "1"
   _ = venue.send("STEP 20")

@@ -1,5 +1,5 @@
 // Works out what is moving through a lane from the order in which its beams break and clear.
-import ./beams { Beam, Shadow, Side, approach_beams }
+import ./beams { Beam, Beams, Shadow, Side, approach_beams }
 
 // What the gate decided as a figure reached the panels.
 pub data Crossing { people: Size, permitted: Size } where permitted <= people
@@ -12,8 +12,8 @@ pub data Figure {
   crossing: Crossing? = none,
 }
 
-// A case blocks two beams, a person four, and two people who are pressed together eight. A failed
-// beam can make any of them one wider or narrower.
+// A case blocks two beams, a person four, and two people who are pressed together eight. Failed
+// beams can make any of them one wider or narrower.
 table people_in(width: Size) -> Size {
   0..=3 => 0
   4..=6 => 1
@@ -46,7 +46,7 @@ pub spec fn vanished(figures: [Figure], shadows: [Shadow]) -> [Figure] {
 
 // Moves each figure to its shadow in a new reading, and adds a figure for each shadow that's new.
 // Removes and returns those that cast a shadow no more.
-pub fn follow(edit figures: List<Figure>, shadows: [Shadow]) -> List<Figure> {
+pub fn follow(edit figures: List<Figure>, shadows: [Shadow], failed: Beams) -> List<Figure> {
   claim held_by(figures) + held_by(result) == held_by(old figures)
   claim result == vanished(old figures, shadows)
   claim figures.is_empty() == shadows.is_empty()
@@ -58,7 +58,7 @@ pub fn follow(edit figures: List<Figure>, shadows: [Shadow]) -> List<Figure> {
       == figures[..index].filter(each => successor(each.shadow, figures, shadows) is none)
 
     if successor(figure.shadow, figures, shadows) is some(shadow) {
-      present.push(Figure { ..figure, shadow, widest: max(figure.widest, shadow.width()) })
+      present.push(Figure { ..figure, shadow, widest: max(figure.widest, shadow.width(failed)) })
     } else {
       gone.push(figure)
     }
@@ -66,7 +66,7 @@ pub fn follow(edit figures: List<Figure>, shadows: [Shadow]) -> List<Figure> {
 
   for shadow in shadows {
     if not present.any(figure => figure.shadow == shadow) {
-      present.push(Figure { from: shadow.nearer_end(), shadow, widest: shadow.width() })
+      present.push(Figure { from: shadow.nearer_end(), shadow, widest: shadow.width(failed) })
     }
   }
 

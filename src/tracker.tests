@@ -4,7 +4,7 @@ fn gone_after(pictures: [Text]) -> List<Figure> {
   for picture in pictures {
     var blocked = [false; beams.beam_count]
     for beam, mark in picture.bytes { blocked[beam] = mark == '#' }
-    gone.append(follow(edit figures, beams.shadows(blocked)))
+    gone.append(follow(edit figures, beams.shadows(blocked), [false; beams.beam_count]))
   }
 
   expect figures.is_empty()
