@@ -351,6 +351,23 @@ test "a case that's pulled past two failed beams doesn't use the next person's g
     == "repaired, admitted grant=1 inside=1, luggage"
 }
 
+test "someone who backs out with a case past two failed beams keeps their grant" {
+  var venue = Venue(1)
+  _ = venue.send("GRANT 1; WALK 1 in bag=20 turn=200; STEP 1000")
+  _ = venue.send("FAULT 1 beam12; FAULT 1 beam13; STEP 5000")
+  expect venue.send("TOTALS")
+    .starts_with("OK inside=0 admitted=0 tailgaters=0 exited=0 wrong_way=0 turned_back=1 ")
+  expect venue.status("grants") == "1"
+}
+
+test "people who are close together are counted out past two failed beams in a row" {
+  var venue = Venue(1)
+  beam = each(0..19)
+  _ = venue.send("FAULT 1 beam{beam}; FAULT 1 beam{beam + 1}; EVACUATE")
+  expect venue.play("WALK 1 out count=3 tailgate; STEP 8000")
+    == "opened, exited inside=0, exited inside=0, exited inside=0"
+}
+
 // These beams hide the gap between a case and the foot behind it, so the two look like a person.
 const misread_case = "GRANT 1; WALK 1 in bag=51; WALK 1 in turn=20; STEP 1000; "
   + "FAULT 1 beam2; FAULT 1 beam3; FAULT 1 beam4"
