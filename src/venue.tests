@@ -185,6 +185,33 @@ test "a dense crowd is counted exactly while one beam after another fails" (
   expect trial.reported == trial.real
 }
 
+// The two are neighbors unless `other` is given. Either may fail or be repaired at any moment.
+test "a gate with two unreliable beams counts exactly who went through" (
+  beam: Beam,
+  other: Beam?,
+  groups: List<(Person, Gap, Person, Bool, u8, (Bool, Bool), u8)>,
+) {
+  var trial = Trial { witness: none }
+  (first, second) = (Fault.beam(beam), Fault.beam(other else ((beam + 1) % 20)))
+  trial.act(:set_mode(:both))
+  for (leader, gap, follower, is_evacuating, head_start, is_out_early, ticks) in groups {
+    trial.act(:repair)
+    trial.act(:set_evacuating(is_evacuating))
+    trial.act(:grant)
+    if is_out_early.0 { trial.act(:break_part(first)) }
+    if is_out_early.1 { trial.act(:break_part(second)) }
+    trial.act(:walk(leader))
+    trial.play(:walk(Person { ..follower, from: leader.from, tailgate_gap: gap }), head_start)
+    trial.act(:break_part(first))
+    trial.play(:break_part(second), ticks)
+  }
+
+  trial.finish()
+
+  // A case can hide wholly behind two failed beams, so only the people have to add up.
+  expect Traffic { ..trial.reported, bags: 0 } == Traffic { ..trial.real, bags: 0 }
+}
+
 // ## Cases that a long search found, in which something that has been reported shows again
 
 const leaver = Person {
