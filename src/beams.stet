@@ -73,6 +73,11 @@ fn nearest_working(beam: Beam, failed: Beams) -> Beam? {
   none
 }
 
+// A blind spot is two or more failed beams in a row. That can hide the gap between two people.
+pub fn is_in_blind_spot(beam: Beam, failed: Beams) -> Bool {
+  failed[beam] and (failed.get(beam - 1) == true or failed.get(beam + 1) == true)
+}
+
 pub fn shadows(blocked: Beams) -> List<Shadow> {
   claim result.is_empty() == not blocked.has(true)
 

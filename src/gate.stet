@@ -133,7 +133,8 @@ fn Gate.lapse_grants(edit self) -> List<Event> {
 // ## Passages
 
 fn Gate.read_shadows(self, blocked: Beams) -> List<Shadow> {
-  beams.shadows(beams.bridge(blocked, @faults.failed_beams))
+  failed = @faults.failed_beams
+  beams.shadows(tracker.reopen_gaps(@figures, beams.bridge(blocked, failed), failed))
 }
 
 fn Gate.follow_figures(edit self, blocked: Beams) -> List<Event> {

@@ -1,5 +1,5 @@
 // Works out what is moving through a lane from the order in which its beams break and clear.
-import ./beams { Beam, Beams, Shadow, Side, approach_beams }
+import ./beams { Beam, Beams, Shadow, Side, approach_beams, beam_count }
 
 // What the gate decided as a figure reached the panels.
 pub data Crossing { people: Size, permitted: Size } where permitted <= people
@@ -38,6 +38,32 @@ pub spec fn held_by(figures: [Figure]) -> Int { figures.sum(figure => figure.gra
 
 // For a figure that's gone, this tells a passage from backing out.
 pub fn Figure.is_on_far_side(self) -> Bool { @shadow.nearer_end() != @from }
+
+// Only what is still coming into the lane can grow by more than a failed beam accounts for.
+fn Figure.is_only_part_of(self, shadow: Shadow, failed: Beams) -> Bool {
+  overlaps = shadow.first <= @shadow.last and @shadow.first <= shadow.last
+  rear = min(beams.counted_from(@from, @shadow.first), beams.counted_from(@from, @shadow.last))
+  overlaps and rear > 0 and shadow.width(failed) > @widest + 1
+}
+
+// In one reading, two things on either side of a blind spot look like one that stands across it.
+// This tells them apart by what was there before, and clears the blind spots that hide a gap.
+pub fn reopen_gaps(figures: [Figure], bridged: Beams, failed: Beams) -> Beams {
+  claim every beam in 0..beam_count {
+    result[beam] == bridged[beam] or (failed[beam] and not result[beam])
+  }
+
+  if not failed.has(true) { return bridged }
+  var reading = bridged
+  for shadow in beams.shadows(bridged) {
+    if not figures.any(figure => figure.is_only_part_of(shadow, failed)) { continue }
+    for beam in shadow.first..shadow.last + 1 {
+      if beams.is_in_blind_spot(beam, failed) { reading[beam] = false }
+    }
+  }
+
+  reading
+}
 
 // The figures that have no shadow in a new reading.
 pub spec fn vanished(figures: [Figure], shadows: [Shadow]) -> [Figure] {
