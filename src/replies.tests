@@ -368,6 +368,14 @@ test "people who are close together are counted out past two failed beams in a r
     == "opened, exited inside=0, exited inside=0, exited inside=0"
 }
 
+test "someone who waits for two beams beside the panels to be repaired isn't then accused" {
+  var venue = Venue(1)
+  _ = venue.send("MODE 1 both; GRANT 1; FAULT 1 beam8; FAULT 1 beam9; WALK 1 in; STEP 2000")
+  expect venue.play("REPAIR 1; STEP 5000") == "repaired, opened, admitted grant=1 inside=1, closed"
+  _ = venue.send("FAULT 1 beam11; FAULT 1 beam10; WALK 1 out; STEP 2000")
+  expect venue.play("REPAIR 1; STEP 5000") == "repaired, opened, exited inside=0, closed"
+}
+
 // These beams hide the gap between a case and the foot behind it, so the two look like a person.
 const misread_case = "GRANT 1; WALK 1 in bag=51; WALK 1 in turn=20; STEP 1000; "
   + "FAULT 1 beam2; FAULT 1 beam3; FAULT 1 beam4"
