@@ -52,6 +52,9 @@ pub fn bridge(blocked: Beams, failed: Beams) -> Beams {
   claim if not blocked.has(true) { not result.has(true) }
   claim every beam in 0..beam_count { failed[beam] or result[beam] == blocked[beam] }
 
+  // Nobody seems to be between the panels, where permission is decided, unless someone is.
+  claim if any_beside_panels(result) { any_beside_panels(blocked) }
+
   var bridged = blocked
   for beam in 0..beam_count {
     if failed[beam] {
