@@ -46,8 +46,8 @@ pub fn any_beside_panels(flags: Beams) -> Bool {
 }
 
 // Replaces the reading of each failed beam with that of the nearest one that works, so that people
-// can still be counted. A tie goes to the beam nearer the panels, or someone who is waiting at them
-// would seem to have stepped in between.
+// can still be counted. A tie goes to the beam nearer the panels. One that's beside them is only
+// read as another that is, or someone who is waiting at them would seem to have stepped in between.
 pub fn bridge(blocked: Beams, failed: Beams) -> Beams {
   claim if not blocked.has(true) { not result.has(true) }
   claim every beam in 0..beam_count { failed[beam] or result[beam] == blocked[beam] }
@@ -67,9 +67,10 @@ pub fn bridge(blocked: Beams, failed: Beams) -> Beams {
 
 fn nearest_working(beam: Beam, failed: Beams) -> Beam? {
   toward_panels = if beam < beam_count / 2 { 1 } else { -1 }
+  margin = if approach_beams <= beam < beam_count - approach_beams { approach_beams } else { 0 }
   for distance in 1..beam_count {
     for other in [beam + distance * toward_panels, beam - distance * toward_panels] {
-      if 0 <= other < beam_count and not failed[other] { return other }
+      if margin <= other < beam_count - margin and not failed[other] { return other }
     }
   }
 
