@@ -445,6 +445,13 @@ test "a queue outside doesn't hold up those who are being evacuated" {
     == "evacuation, opened, turned_back to=outside, exited inside=0"
 }
 
+test "those who were to enter leave the queue, even from behind people who are leaving" {
+  var venue = Venue(1)
+  _ = venue.send("WALK 1 out count=3; WALK 1 in count=9997; EVACUATE; STEP 20")
+  expect venue.send("WALK 1 out count=500") == "OK"
+  expect venue.status("walkers") == "503"
+}
+
 test "someone who walks in during an evacuation is a tailgater, even if a grant is pending" {
   var venue = Venue(1)
   expect venue.play("GRANT 1; EVACUATE; WALK 1 in tailgate; STEP 15000")
