@@ -12,6 +12,7 @@ pub type Headcount = Int where 1 <= it <= max_queue
 pub type Crowd {
   pub readonly walkers: List<Walker> = [],  // in the lane, all from one end, earliest first
   queue: Queue<Script> = Queue(),           // waiting at either end
+  has_queue_heard_alarm: Bool = false,      // saves searching it in every tick of an evacuation
 }
 
 pub fn Crowd.new() -> Crowd { Crowd {} }
@@ -24,6 +25,7 @@ pub fn Crowd.size(self) -> Int { @walkers.size + @queue.size() }
 pub fn Crowd.add(edit self, script: Script, count: Headcount) {
   if @size() + count > max_queue { fail Refusal.queue_full }
   for _ in 0..count { @queue.push_back(script) }
+  @has_queue_heard_alarm = false
 }
 
 pub fn Crowd.blocked_beams(self) -> Beams {
@@ -45,7 +47,11 @@ pub fn Crowd.tick(edit self, view: View) {
   }
 
   @walkers.retain(walker => not walker.has_left())
-  while @queue.first() is some(script) and script.is_put_off(view) { @queue.pop_front() }
+  if view.is_evacuating and not @has_queue_heard_alarm {
+    @queue.retain(script => not script.is_put_off(view))
+  }
+
+  @has_queue_heard_alarm = view.is_evacuating
 
   if @queue.first() is some(script) and @may_step_in(script) {
     @walkers.push(Walker(script))
