@@ -3,7 +3,7 @@
 import ./refusal { Refusal }
 import ./ticks { ticks_per_second }
 
-const max_pending = 1000
+pub const max_pending = 1000
 
 // A grant lapses when the lane has stood empty for this long, in total, since it was issued.
 const lifetime_ticks = 10 * ticks_per_second

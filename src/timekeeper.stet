@@ -1,10 +1,18 @@
 // Moves the simulation on, in step with the real clock or when a caller asks.
 import tasks
+import ./grants
+import ./journal
 import ./ticks { ms_per_tick }
-import ./venue
+import ./venue { LaneCount }
 
 // Other connections get a turn between batches, so that a long step can't hold up an evacuation.
 const batch_ticks = 50
+
+// Watchers can only read between batches, so the journal has to hold all of one. This allows for
+// every grant lapsing, and for ten other events from each lane in each tick.
+claim every lanes: LaneCount {
+  lanes * (grants.max_pending + 10 * batch_ticks) <= journal.default_capacity
+}
 
 pub type ClockKind = real | manual
 
