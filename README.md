@@ -55,7 +55,7 @@ A request is one line of up to 1,024 bytes. The reply is `OK …`, or `ERR reaso
 | `EVACUATE`, `ALLCLEAR` | Opens every lane for exit, and returns them to their modes. |
 | `STATUS lane` | Shows the lane. Its panels are `closed`, `opening`, `open`, `closing` or `ajar`, and `#` is a beam that someone is blocking. |
 | `TOTALS` | Shows the number inside, and the counts for all lanes. |
-| `WATCH [number]` | Sends events on this connection from now on, or from that event on. They come before the reply to the command that caused them. The last 100,000 are kept, and `MISSED n` stands for older ones. |
+| `WATCH [number]` | Sends events on this connection from now on, or from that event on. They come before the reply to the command that caused them. The last 200,000 are kept, and `MISSED n` stands for older ones. |
 | `STEP ms` | Moves a manual clock on. |
 
 | Option of `WALK` | The person |
@@ -85,7 +85,7 @@ These hold for any readings of the beams, any faults and any orders. That a call
 - **One grant, one passage.** Each admission spends one grant, and nothing else spends one. Each grant that's no longer pending has been reported just once, by its lane and its number, as admitted or as unused. None lapses while a working beam in its lane is blocked. The moment at which one lapses is only tested.
 - **Backing out.** Whatever a gate sees leave by the end at which it came in makes no passage, and spends no grant. Once the lane is empty, no pending grant is still set aside for anyone.
 - **Tailgaters and luggage.** Whatever a gate sees leave is reported just as the gate judged it, and nothing else is reported as a person or a case. For this and for backing out, whether the gate saw and judged rightly is only tested.
-- **Reports.** In a tick, what each gate reports is added to the journal once, in order and under its own lane, and nothing else is. Keeping the journal's last 100,000 events, wording them and sending them to watchers are only tested.
+- **Reports.** In a tick, what each gate reports is added to the journal once, in order and under its own lane, and nothing else is. Keeping the journal's last 200,000 events, wording them and sending them to watchers are only tested.
 - **Totals.** Each count is the number of such events that have been added to the journal, and `granted` is `admitted` plus `unused` plus what's pending in all the lanes. The number inside changes only by a reported passage, and then by one, except that it stays at 0 if someone leaves an empty venue. Wording the reply to `TOTALS` is only tested.
 - **Refusals.** A request that has been read and is then refused changes nothing in the venue, and doesn't start or move a watch. The venue refuses an order for a lane that exists only if it's a `WALK` that doesn't fit in the queue, or a `GRANT` for a lane that has 1,000, has a fault, isn't set for entry or is being evacuated.
 

@@ -3,7 +3,7 @@
 import shared_state { Queue, Visitor }
 import ./events { Event }
 
-pub const default_capacity = 100_000
+pub const default_capacity = 200_000
 const page_size = 500
 
 // `lane` is none for an event that concerns them all. `inside` is the number after the event.

@@ -35,9 +35,9 @@ test "the journal agrees with a plain list, wherever a watcher starts" (
   }
 }
 
-test "the last 100,000 events are kept" {
+test "the last 200,000 events are kept" {
   var journal = Journal()
-  for time_ms in 1..=100_001 {
+  for time_ms in 1..=200_001 {
     journal.add(Entry { time_ms, lane: 1, event: :opened, inside: 0 })
   }
 
@@ -54,5 +54,5 @@ test "the last 100,000 events are kept" {
     expect page.next_number == next and not page.text.is_empty()
   }
 
-  expect next == 100_002
+  expect next == 200_002
 }
