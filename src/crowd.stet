@@ -47,16 +47,20 @@ pub fn Crowd.tick(edit self, view: View) {
   }
 
   @walkers.retain(walker => not walker.has_left())
-  if view.is_evacuating and not @has_queue_heard_alarm {
-    @queue.retain(script => not script.is_put_off(view))
-  }
-
+  if view.is_evacuating and not @has_queue_heard_alarm { @thin_queue(view) }
   @has_queue_heard_alarm = view.is_evacuating
 
   if @queue.first() is some(script) and @may_step_in(script) {
     @walkers.push(Walker(script))
     @queue.pop_front()
   }
+}
+
+fn Crowd.thin_queue(edit self, view: View) {
+  // Looking is much cheaper than `retain`, which copies everyone that it keeps.
+  var is_anyone_put_off = false
+  @queue.each(script => if script.is_put_off(view) { is_anyone_put_off = true })
+  if is_anyone_put_off { @queue.retain(script => not script.is_put_off(view)) }
 }
 
 // Returns how far a walker can go before they're too close to another, or none if the way is clear.
