@@ -118,6 +118,13 @@ pub fn Gate.tick(edit self, blocked: Beams, is_evacuating: Bool) -> List<Event> 
   events
 }
 
+// What a tick would make of a gate, and what it would report. Only claims use this.
+pub fn Gate.ticked(self, blocked: Beams, is_evacuating: Bool) -> (Gate, List<Event>)? {
+  var gate = copy self
+  events = gate.tick(blocked, is_evacuating)
+  (gate, events)
+}
+
 fn Gate.lapse_grants(edit self) -> List<Event> {
   claim result.all(event => event is :unused(_))
   claim @grants.idle_ticks == old @grants.idle_ticks + if @figures.is_empty() { 1 } else { 0 }

@@ -33,6 +33,11 @@ fn Lane.tick(edit self, is_evacuating: Bool) -> List<Event> {
   // The panels don't close on anyone, even one who stepped between them in this very tick.
   claim if @is_obstructed() { @gate.panels.opening >= old @gate.panels.opening }
 
+  // The gate is given every beam as it is, and all that it reports is passed on.
+  claim (old @gate).ticked(@crowd.blocked_beams(), is_evacuating) is some((after, events))
+    and identical(@gate, after)
+    and result == events
+
   claim admissions(result) == @gate.grants.spent - old @gate.grants.spent
   claim lapses(result) == @gate.grants.lapsed - old @gate.grants.lapsed
   claim issues(result) == 0 and @gate.grants.issued == old @gate.grants.issued
