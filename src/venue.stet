@@ -90,6 +90,10 @@ pub type Venue {
       }
     }
   }
+  // Only a repair clears a fault, or the panels could close beside a beam that's still out.
+  claim every method except [break_part, repair] {
+    every index, lane in @lanes { lane.gate.faults == (old @lanes)[index].gate.faults }
+  }
   // **Only a tick** settles a grant or changes the number inside. No order does.
   claim every method except [tick] {
     @ledger.totals.inside == old @ledger.totals.inside
@@ -104,6 +108,10 @@ pub type Venue {
   // and stays so while it stands.
   claim if @evacuating_since is some(since) {
     every lane in @lanes { lane.gate.panels.opening >= min(@now - since, swing_ticks) }
+  }
+  // That takes 400 ms at most.
+  claim if @evacuating_since is some(since) and (@now - since) * ms_per_tick >= 400 {
+    every lane in @lanes { lane.gate.panels.phase() is :open }
   }
   // Only the all-clear ends it.
   claim every method except [give_all_clear] {
