@@ -19,13 +19,15 @@ data Options {
 Options is cli.Cli { clock as "--clock" }
 
 // The exit code is 2 for a bad option, and 1 for any other failure.
-fn main() {
+fn main() { serve(talk.options) }
+
+fn serve(listener_options: listener.Options) {
   options = cli.read<Options>("gates")
   with Shared = venue.share(options.lanes) {
     has_listened = listener.serve(
       "127.0.0.1",
       options.port,
-      talk.options,
+      listener_options,
       port => Console.line("listening on 127.0.0.1:{port}"),
       connection => talk.handle_connection(edit connection, options.clock),
       talk.send_goodbye,

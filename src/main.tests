@@ -63,6 +63,24 @@ test "a second server on the same port fails" {
   with_manual_clock(() => { expect scenarios.run_command("--port 8090").exit_code == 1 })
 }
 
+fn serve_two_callers() -> u8 {
+  serve(listener.Options { ..talk.options, max_connections: 2 }) catch _ { panic("bad options") }
+  0
+}
+
+test "a full server turns a new caller away, and still takes an evacuation from an old one" {
+  scenarios.run(serve_two_callers, settings: ["--port", "8090", "--clock", "manual"], () => {
+    for i in 0..2 { expect send("client-{i}", "STATUS 1\n").starts_with("OK ") }
+    reply = write_bytes("late", "MODE 1 out\n", 1s)
+    expect reply.bytes() == "ERR busy the server has too many connections\n" and reply.is_closed()
+    expect send("client-0", "EVACUATE\nSTEP 400\n") == "OK\nOK time=400\n"
+
+    close("client-0")
+    wait(1s)
+    expect send("later", "STATUS 1\n").starts_with("OK mode=in panels=open ")
+  })
+}
+
 test "a shutdown doesn't wait for an idle client" {
   with_server(() => {
     expect send("a", "MODE 1 both\n") == "OK\n"
