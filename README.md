@@ -80,22 +80,21 @@ A request is one line of up to 1,024 bytes. The reply is `OK …`, or `ERR reaso
 
 ## What's proved
 These hold for any readings of the beams, any faults and any orders. That a caller's line is read rightly, and reaches the venue as that order, is only tested. Each says where else its proof stops.
-- **The panels.** No tick and no order moves them toward closed while a beam beside them is blocked or has failed. Which beams a scripted person blocks is only tested.
+- **The panels.** No tick and no order moves them toward closed while a beam beside them is blocked or has failed, and only `REPAIR` clears a fault. Which beams a scripted person blocks is only tested.
 - **Evacuation.** `EVACUATE` is always taken, and only `ALLCLEAR` ends it. From 400 ms after it, on the simulation's clock, every lane is fully open. That the clock keeps going is only tested.
 - **One grant, one passage.** Each admission spends one grant, and nothing else spends one. Each grant that's no longer pending has been reported just once, by its lane and its number, as admitted or as unused. None lapses while a working beam in its lane is blocked. The moment at which one lapses is only tested.
 - **Backing out.** Whatever a gate sees leave by the end at which it came in makes no passage, and spends no grant. Once the lane is empty, no pending grant is still set aside for anyone.
 - **Tailgaters and luggage.** Whatever a gate sees leave is reported just as the gate judged it, and nothing else is reported as a person or a case. For this and for backing out, whether the gate saw and judged rightly is only tested.
-- **Reports.** In a tick, what each gate reports is added to the journal once, in order and under its own lane, and nothing else is. Keeping the journal's last 200,000 events, wording them and sending them to watchers are only tested.
+- **Reports.** In a tick, each gate is given its lane's beams as they are. What it reports is added to the journal once, in order and under its own lane, and nothing else is. Keeping the journal's last 200,000 events, wording them and sending them to watchers are only tested.
 - **Totals.** Each count is the number of such events that have been added to the journal, and `granted` is `admitted` plus `unused` plus what's pending in all the lanes. The number inside changes only by a reported passage, and then by one, except that it stays at 0 if someone leaves an empty venue. Wording the reply to `TOTALS` is only tested.
 - **Refusals.** A request that has been read and is then refused changes nothing in the venue, and doesn't start or move a watch. The venue refuses an order for a lane that exists only if it's a `WALK` that doesn't fit in the queue, or a `GRANT` for a lane that has 1,000, has a fault, isn't set for entry or is being evacuated.
 
 The proofs are about calls that return. Nothing proves that the server never panics: indexes, arithmetic and preconditions that aren't proved safe are checked at run time.
 
 ## What's only tested
-- **That a gate reads its beams rightly.** Generated crowds and orders are played beside a witness (src/witness.tests), a model that knows where everyone really is. In every tick, each report and the position of the panels have to be just what it says. With two or more failed beams in a lane the gate may miscount, and the generated tests only check that the panels hit nobody, each grant is reported once and the lane doesn't jam for good.
+- **That a gate reads its beams rightly.** Generated crowds and orders are played beside a witness (src/witness.tests), a model that knows where everyone really is. In every tick, each report and the position of the panels have to be just what it says. With two failed beams in a lane, generated tests check the numbers of people who went in and out, but luggage may be miscounted. With more, so may people. The tests then only check that the panels hit nobody, a case by itself isn't taken for a person, each grant is reported once and the lane doesn't jam for good.
+- **Who leaves a queue in an evacuation.** Generated queues are compared with a plain list.
 - **What callers are told.** With a witness in each of three lanes, the replies to generated orders, the events, `STATUS` and `TOTALS` have to match word for word.
 - **The protocol.** The server is given generated lines, damaged ones and raw bytes, beside a copy of the venue that gets only the accepted ones. The two share a parser, so which lines are refused rests on examples.
-- **By examples:** how scripted people walk and wait, callers and watchers who act at once, and keeping up with the real clock.
+- **By examples:** how scripted people walk and wait, callers and watchers who act at once, a server that's full of connections, all of a full venue's grants lapsing at once, and keeping up with the real clock.
 - **At full size.** A script fills and evacuates a stadium of 100,000 through the built server, and orders an evacuation in the middle of an hour's `STEP`.
-
-The reply to a caller who finds the server full of connections isn't tested.
