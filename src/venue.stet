@@ -199,6 +199,10 @@ pub fn Venue.break_part(edit self, number: Int, fault: Fault) {
     }
   }
 
+  claim every i, lane in @lanes {
+    i == number - 1 or lane.gate.faults == (old @lanes)[i].gate.faults
+  }
+
   index = @index_of(number)
   @lanes[index].gate.break_part(fault)
   @ledger.report(@now, number, :fault(fault))
