@@ -1,16 +1,8 @@
 # Notes
 
 ## Open questions
-SPEC.md is a short brief. These are the answers that the program gives until the owner says otherwise.
-- **Does leaving need a grant?** No. The spec only grants entries, so a lane that's set to `out` or `both` lets anyone out.
-- **Whose is a grant?** The lane's. Beams can't tell who is who, so the oldest grant goes to the next person who reaches the panels, even one who was scripted as a tailgater.
-- **Does a tailgater count as inside?** Yes, since that number matters most in an evacuation. They're reported apart from the passages that grants admit.
-- **What if more people leave than came in?** The number inside stays at 0, since they were never counted in. Their exits are still reported.
-- **Which faults are there?** A failed beam and a failed motor. Callers cause them, and the gate knows of them at once, as if by a self-test.
-- **How many failed beams must a gate count past?** Two, for people, and one for luggage, since a case can hide behind two in a row and be reported twice or not at all. If a third beam fails while someone is in the lane, even after a repair of the others, rules 2, 5 and 6 hold only for what the gate saw. With beams 16 to 19 out, someone who backs out from the far end does lose their grant. The alternative is to stop counting in such a lane, and report that.
-- **Must an evacuation get through to a server that's full of connections?** Only on a connection that's already open. A new caller gets `ERR busy`, whatever it came to say. The alternative is to drop an idle caller or watcher for it.
-- **Should a `STEP` finish if its caller goes away?** It may not. If that caller is watching, the step waits while it doesn't read its events, and stops where it is if it hangs up.
-- **Should anything survive a restart, or need a sign-in?** No. It's a rehearsal, so it starts empty each time, and listens only on the loopback address.
+These are the answers that the program gives until the owner says otherwise.
+- **Should a ticket holder ever stop trying?** No. One whose `stop` keeps them short of the first beam for 10 s, as in `ARRIVE 1 stop=1,11000`, lets each of their grants lapse. Left alone, they scan again for ever, and keep one of the 100,000 places.
 
 ## Rules that must always hold
 1. One grant admits one counted passage. No grant is used twice, and one that nobody uses is reported.
@@ -19,8 +11,20 @@ SPEC.md is a short brief. These are the answers that the program gives until the
 4. An evacuation order opens every lane, whatever its faults or mode, and keeps it open until the all-clear.
 5. Everyone who gets through without permission is reported, and luggage is never taken for a person.
 6. The number inside goes up by one for each person who comes in, and down by one for each who leaves.
+7. No ticket holder is lost or counted twice: the first five counts of `CROWD` always add up to all who were sent.
+8. Each finished scan of a good ticket makes exactly one grant. No other scan makes any.
+9. After a tick, nobody waits in the line while a reader is free, and nobody has been taken from it ahead of an earlier arrival.
 
 ## Other rules
+- Leaving needs no grant. A lane that's set to `out` or `both` lets anyone out.
+- A grant is the lane's, even if a scan made it. The oldest goes to the next person who reaches the panels, even one who was scripted as a tailgater.
+- A tailgater counts as inside, and is reported apart from the passages that grants admit.
+- If more people leave than came in, the number inside stays at 0. Their exits are still reported.
+- The faults are a failed beam and a failed motor. Callers cause them, and the gate knows of them at once.
+- A gate counts people past two failed beams, and luggage past one, since a case can hide behind two in a row and be reported twice or not at all. If a third beam fails while someone is in the lane, even after a repair of the others, rules 2, 5 and 6 hold only for what the gate saw. With beams 16 to 19 out, someone who backs out from the far end does lose their grant.
+- A server that's full of connections takes an evacuation only on one that's already open. A new caller gets `ERR busy`, whatever it came to say.
+- A `STEP` may not finish if its caller goes away. If that caller is watching, the step waits while it doesn't read its events, and stops where it is if it hangs up.
+- Nothing survives a restart or needs a sign-in. The server starts empty each time, and listens only on the loopback address.
 - Permission is decided as someone reaches the panels. A later grant, change of mode, fault or evacuation doesn't alter it.
 - A failed beam is read as the next one toward the panels. So if the first beam beside them has failed, permission is decided 10 cm later, and someone who is leaving and is caught there by the all-clear is reported as going the wrong way. A failed beam beside the panels is only read as another that's beside them, or as clear if all four have failed.
 - A lane refuses new grants while it has a fault, isn't set for entry or is being evacuated. Those that it has stay pending, and lapse as usual.
@@ -33,3 +37,15 @@ SPEC.md is a short brief. These are the answers that the program gives until the
 - Someone who backs out before they block four beams can't be told from luggage, and isn't reported. A pair that does so before it blocks seven is reported as one person. Each failed beam can move either limit by one.
 - Someone who is shut in by a fault waits for the repair. If they're still shut in 10 s after it, a steward leads them away, and they're counted by the side that they stood on.
 - A connection that isn't watching is closed after an hour of silence. Any connection is closed after a minute of silence in the middle of a line.
+
+### Ticket holders
+- They wait in one line for the whole venue, and never tire of it. It's in order of the tick in which they arrived, with ties going to the earlier `ARRIVE`, and then to the earlier person in it.
+- A lane's reader is free if nobody is scanning there, nobody in the lane's queue has yet to step in, and the lane would accept a `GRANT`. Someone who has given way, and is back in the queue, has yet to step in.
+- At the end of each tick, after the lanes have moved, in this order:
+  1. A scan is broken off if its lane would now refuse a `GRANT` or one more walker. That person goes back to their place in the line. So a fault that's repaired before the next tick breaks off nothing.
+  2. Scans whose time is up end, lowest lane first. A good ticket acts as `GRANT lane` and then `WALK lane in` would. A bad one is `rejected`, and its holder goes home.
+  3. Those who are due arrive.
+  4. People from the head of the line take the free readers, lowest lane first.
+- A ticket holder has entered once they and their case leave the lane by its inside end, or a steward leads them away on that side, even if they had turned. So `entered` can lag behind `admitted`.
+- One who backs out by their own `turn` goes home, even if an evacuation begins after they've turned. One who ends up outside for any other reason goes back to their place in the line in that tick, and must scan again. One who gives way stays at the lane, and doesn't.
+- `over=0` is refused, like any other time of 0.
