@@ -1,4 +1,5 @@
 // Carries out queries and commands, and words their replies.
+import ./concourse { Concourse }
 import ./protocol { Command, Query }
 import ./refusal { Refusal }
 import ./venue { Lane, Venue }
@@ -7,6 +8,7 @@ pub fn answer(venue: Venue, query: Query) -> Text {
   match query {
     :status(lane) => status(venue.lane(lane))
     :totals => totals(venue)
+    :crowd => crowd(venue.concourse)
   }
 }
 
@@ -43,6 +45,15 @@ fn totals(venue: Venue) -> Text {
   "OK {fields.join(" ")}"
 }
 
+fn crowd(concourse: Concourse) -> Text {
+  fields: List<Text> = [
+    "expected={concourse.expected.size()}",
+    "waiting={concourse.waiting.size()}",
+    "longest_line={concourse.longest_line}",
+  ]
+  "OK {fields.join(" ")}"
+}
+
 pub fn run(edit venue: Venue, command: Command) -> Text {
   claim if fails { identical(venue, old venue) }
 
@@ -57,6 +68,7 @@ pub fn run(edit venue: Venue, command: Command) -> Text {
     :grant(lane) => return "OK grant={venue.grant(lane)}"
     :set_mode(lane, mode) => venue.set_mode(lane, mode)
     :walk(lane, script, count) => venue.send_walkers(lane, script, count)
+    :arrive(party) => venue.send_holders(party)
     :break_part(lane, fault) => venue.break_part(lane, fault)
     :repair(lane) => venue.repair(lane)
     :evacuate => venue.evacuate()

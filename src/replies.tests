@@ -457,3 +457,53 @@ test "someone who walks in during an evacuation is a tailgater, even if a grant 
   expect venue.play("GRANT 1; EVACUATE; WALK 1 in tailgate; STEP 15000")
     == "granted grant=1, evacuation, opened, tailgater inside=1, unused grant=1"
 }
+
+// ## Ticket holders
+
+// Whether the reply to the last of some lines has all of these fields.
+fn Venue.shows(edit self, lines: Str, fields: Str) -> Bool {
+  reply = @send(lines)
+  fields.words().all(field => reply.words().has(field))
+}
+
+test "a bad ARRIVE or CROWD is refused, and sends nobody" {
+  var venue = Venue(1)
+  for line in [
+    "ARRIVE",
+    "ARRIVE 0",
+    "ARRIVE 100001",
+    "ARRIVE 1 tailgate",
+    "ARRIVE 1 count=2",
+    "ARRIVE 1 scan=0",
+    "ARRIVE 1 scan=3600020",
+    "ARRIVE 1 over=0",
+    "ARRIVE 1 over=30",
+    "ARRIVE 1 over=20 over=20",
+    "ARRIVE 1 invalid=1",
+    "ARRIVE 1 bag=81",
+    "WALK 1 in invalid",
+    "CROWD 1",
+  ] {
+    expect venue.send(line) == "ERR bad_arguments"
+  }
+
+  expect venue.send("CROWD") == "OK expected=0 waiting=0 longest_line=0"
+}
+
+test "each of a party arrives in the first tick after their share of its time" {
+  var venue = Venue(1)
+  expect venue.shows("MODE 1 closed; STEP 500; ARRIVE 4 over=120; CROWD", "expected=4 waiting=0")
+  for arrived in [1, 2, 2, 3, 4, 4] {
+    expect venue.shows(
+      "STEP 20; CROWD",
+      "expected={4 - arrived} waiting={arrived} longest_line={arrived}",
+    )
+  }
+}
+
+test "there's room for 100,000 ticket holders, even in an evacuation" {
+  var venue = Venue(1)
+  expect venue.send("EVACUATE; ARRIVE 2; STEP 20; ARRIVE 99999") == "ERR crowd_full"
+  expect venue.send("ARRIVE 99998; ARRIVE 1") == "ERR crowd_full"
+  expect venue.shows("CROWD", "expected=99998 waiting=2")
+}

@@ -2,6 +2,7 @@
 import shared_state { SharedState, Visitor }
 import tasks
 import ./beams
+import ./concourse { Concourse, Party }
 import ./crowd { Crowd, Headcount }
 import ./events { Event, admissions, issues, lapses, settle_once }
 import ./faults { Fault }
@@ -67,6 +68,7 @@ pub type Venue {
   now: Size = 0,  // in ticks since the start
   evacuating_since: Size? = none,
   pub readonly ledger: Ledger = Ledger(),
+  pub readonly concourse: Concourse = Concourse(),
 }
   // **The totals are the gates'.** Every grant is admitted, unused or pending in some lane.
   claim @ledger.totals.granted == @lanes.sum(lane => lane.gate.grants.issued)
@@ -124,6 +126,7 @@ pub fn Venue.new(lane_count: LaneCount) -> Venue {
 
 fn Venue.visit_tables(edit self, edit visitor: Visitor) {
   @ledger.visit_tables(edit visitor)
+  @concourse.visit_tables(edit visitor)
   for edit lane in @lanes { lane.crowd.visit_tables(edit visitor) }
 }
 
@@ -187,6 +190,8 @@ pub fn Venue.send_walkers(edit self, number: Int, script: Script, count: Headcou
   index = @index_of(number)
   @lanes[index].crowd.add(script, count)
 }
+
+pub fn Venue.send_holders(edit self, party: Party) { @concourse.send(party, @now) }
 
 pub fn Venue.break_part(edit self, number: Int, fault: Fault) {
   claim succeeds == @has_lane(number)
@@ -285,4 +290,7 @@ pub fn Venue.tick(edit self) {
     events = @lanes[index].tick(is_evacuating)
     @ledger.report_all(@now, index + 1, events)
   }
+
+  @concourse.receive_arrivals(@now)
+  @concourse.measure_line()
 }
