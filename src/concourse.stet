@@ -2,6 +2,7 @@
 import shared_state { Table, Visitor }
 import ./holders { Holder, Line, Ticket }
 import ./refusal { Refusal }
+import ./walker { Script }
 
 const max_holders = 100_000
 
@@ -10,15 +11,23 @@ pub type PartySize = Int where 1 <= it <= max_holders
 // Those whom one ARRIVE sends.
 pub data Party { size: PartySize, over_ticks: Size = 0, ticket: Ticket = Ticket {} }
 
+// `start` and `end` are ticks.
+pub data Scan { holder: Holder, start: Size, end: Size }
+
 pub type Concourse {
   pub readonly sent: Size = 0,
   tickets: Table<Int, Ticket> = Table(),  // by their holders' numbers, while those are on their way
   pub readonly expected: Line = Line(),
   pub readonly waiting: Line = Line(),
+  pub readonly readers: List<Scan?>,  // one for each lane
+  walking: Map<Int, Scan> = Map(),    // the last scan of each who is in a lane or its queue
+  pub readonly gone: Size = 0,
   pub readonly longest_line: Size = 0,
 }
 
-pub fn Concourse.new() -> Concourse { Concourse {} }
+pub fn Concourse.new(lane_count: Size) -> Concourse {
+  Concourse { readers: List.filled(lane_count, none) }
+}
 
 pub fn Concourse.visit_tables(edit self, edit visitor: Visitor) {
   @tickets.visit(edit visitor)
@@ -26,8 +35,13 @@ pub fn Concourse.visit_tables(edit self, edit visitor: Visitor) {
   @waiting.visit_tables(edit visitor)
 }
 
+pub fn Concourse.at_lanes(self) -> Int { @readers.count(scan => scan is not none) + @walking.size }
+
+// ## Arriving
+
 pub fn Concourse.send(edit self, party: Party, now: Size) {
-  if @expected.size() + @waiting.size() + party.size > max_holders { fail Refusal.crowd_full }
+  on_their_way = @expected.size() + @waiting.size() + @at_lanes()
+  if on_their_way + party.size > max_holders { fail Refusal.crowd_full }
   for index in 0..party.size {
     @tickets.put(@sent, party.ticket)
     @expected.join(Holder {
@@ -46,3 +60,31 @@ pub fn Concourse.receive_arrivals(edit self, now: Size) {
 }
 
 pub fn Concourse.measure_line(edit self) { @longest_line = max(@longest_line, @waiting.size()) }
+
+// ## Scanning
+
+// The head of the line takes a reader that nobody is using.
+pub fn Concourse.start_scan(edit self, reader: Size, now: Size) {
+  holder = @waiting.take_first()
+  @readers[reader] = Scan { holder, start: now, end: now + @tickets.at(holder.number).scan_ticks }
+}
+
+pub fn Concourse.break_off_scan(edit self, reader: Size) {
+  scan = @readers[reader].take() else panic("someone is scanning")
+  @waiting.join(scan.holder)
+}
+
+// Returns how the holder walks in, or none if their ticket was bad and they've gone home.
+pub fn Concourse.finish_scan(edit self, reader: Size) -> Script? {
+  scan = @readers[reader].take() else panic("someone is scanning")
+  number = scan.holder.number
+  ticket = @tickets.at(number)
+  if not ticket.is_valid {
+    @tickets.remove(number)
+    @gone += 1
+    return none
+  }
+
+  @walking[number] = scan
+  ticket.script
+}

@@ -22,8 +22,12 @@ pub fn Crowd.visit_tables(edit self, edit visitor: Visitor) { @queue.visit(edit 
 // How many scripts haven't finished.
 pub fn Crowd.size(self) -> Int { @walkers.size + @queue.size() }
 
+pub fn Crowd.has_queue(self) -> Bool { not @queue.is_empty() }
+
+pub fn Crowd.has_room_for(self, count: Headcount) -> Bool { @size() + count <= max_queue }
+
 pub fn Crowd.add(edit self, script: Script, count: Headcount) {
-  if @size() + count > max_queue { fail Refusal.queue_full }
+  if not @has_room_for(count) { fail Refusal.queue_full }
   for _ in 0..count { @queue.push_back(script) }
   @has_queue_heard_alarm = false
 }

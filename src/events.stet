@@ -16,6 +16,7 @@ pub type Event =
   | turned_back(to: Side)
   | granted(grant: Int)
   | unused(grant: Int)
+  | rejected  // A reader refused a bad ticket.
   | opened
   | closed
   | reversed  // The panels had begun to close, and are opening again.
@@ -35,6 +36,7 @@ pub fn Event.describe(self) -> Text {
     :turned_back(side) => "turned_back to={side.name}"
     :granted(grant) => "granted grant={grant}"
     :unused(grant) => "unused grant={grant}"
+    :rejected => "rejected"
     :opened => "opened"
     :closed => "closed"
     :reversed => "reversed"

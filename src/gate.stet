@@ -44,6 +44,10 @@ fn Gate.entry_refusal(self, is_evacuating: Bool) -> Refusal? {
   none
 }
 
+pub fn Gate.would_grant(self, is_evacuating: Bool) -> Bool {
+  @entry_refusal(is_evacuating) is none and not @grants.is_full()
+}
+
 // Returns the new grant's number.
 pub fn Gate.grant(edit self, is_evacuating: Bool) -> Size {
   if @entry_refusal(is_evacuating) is some(reason) { fail reason }

@@ -34,6 +34,8 @@ pub spec fn Grants.settled(self) -> Int { @spent + @lapsed }
 
 pub fn Grants.available(self) -> Size { @deadlines.size - @held }
 
+pub fn Grants.is_full(self) -> Bool { @pending() >= max_pending }
+
 // Returns the new grant's number.
 pub fn Grants.issue(edit self) -> Size {
   claim succeeds == (old @pending() < max_pending)
@@ -44,7 +46,7 @@ pub fn Grants.issue(edit self) -> Size {
   // It has 10 s.
   claim if succeeds { @deadlines == old @deadlines + [@idle_ticks + 500] }
 
-  if @pending() >= max_pending { fail Refusal.too_many_grants }
+  if @is_full() { fail Refusal.too_many_grants }
   @deadlines.push(@idle_ticks + lifetime_ticks)
   @issued += 1
   @issued

@@ -49,6 +49,8 @@ fn crowd(concourse: Concourse) -> Text {
   fields: List<Text> = [
     "expected={concourse.expected.size()}",
     "waiting={concourse.waiting.size()}",
+    "at_lanes={concourse.at_lanes()}",
+    "gone={concourse.gone}",
     "longest_line={concourse.longest_line}",
   ]
   "OK {fields.join(" ")}"

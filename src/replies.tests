@@ -487,7 +487,7 @@ test "a bad ARRIVE or CROWD is refused, and sends nobody" {
     expect venue.send(line) == "ERR bad_arguments"
   }
 
-  expect venue.send("CROWD") == "OK expected=0 waiting=0 longest_line=0"
+  expect venue.send("CROWD") == "OK expected=0 waiting=0 at_lanes=0 gone=0 longest_line=0"
 }
 
 test "each of a party arrives in the first tick after their share of its time" {
@@ -506,4 +506,57 @@ test "there's room for 100,000 ticket holders, even in an evacuation" {
   expect venue.send("EVACUATE; ARRIVE 2; STEP 20; ARRIVE 99999") == "ERR crowd_full"
   expect venue.send("ARRIVE 99998; ARRIVE 1") == "ERR crowd_full"
   expect venue.shows("CROWD", "expected=99998 waiting=2")
+}
+
+// The time and the lane of each event so far that has this word.
+fn Venue.times_of(self, word: Str) -> Text {
+  events = @ledger.journal.page_from(1).text
+  events.lines()
+    .filter(line => line.words().has(word))
+    .map(line => line.words().list()[2..4].join(" "))
+    .join(", ")
+}
+
+test "the line takes the free readers, lowest lane first" {
+  var venue = Venue(2)
+  expect venue.shows("ARRIVE 5 scan=3000; STEP 1000; CROWD", "waiting=3 at_lanes=2")
+  expect venue.shows("STATUS 1", "grants=0 walkers=0")
+  _ = venue.send("STEP 20000")
+  expect venue.times_of("granted")
+    == "time=3020 lane=1, time=3020 lane=2, time=6040 lane=1, time=6040 lane=2, time=9060 lane=1"
+}
+
+test "someone whose lane breaks as they scan starts again at another" {
+  var venue = Venue(2)
+  _ = venue.send("ARRIVE 1 scan=3000; STEP 1000; FAULT 1 motor; STEP 10000")
+  expect venue.times_of("granted") == "time=4020 lane=2"
+}
+
+test "a scan is broken off, even in its last tick, if the lane would refuse a grant or a walker" {
+  var venue = Venue(1)
+  order: Text = each(
+    "FAULT 1 beam0",
+    "MODE 1 out",
+    "EVACUATE",
+    "WALK 1 out count=10000",
+    "{"GRANT 1; ".repeat(999)}GRANT 1",
+  )
+  _ = venue.send("ARRIVE 1 {each("", "invalid")}; STEP 1000; {order}")
+  expect venue.play("STEP 20") == ""
+  expect venue.shows("CROWD", "waiting=1 at_lanes=0 gone=0")
+}
+
+test "a scan finishes if the lane has just room, or was repaired before the tick" {
+  var venue = Venue(1)
+  order: Text =
+    each("FAULT 1 motor; REPAIR 1", "WALK 1 out count=9999", "{"GRANT 1; ".repeat(998)}GRANT 1")
+  _ = venue.send("ARRIVE 1; STEP 1000; {order}")
+  expect venue.play("STEP 20") == "granted grant={venue.status("grants")}"
+}
+
+test "a bad ticket is rejected, and frees the reader in the same tick" {
+  var venue = Venue(1)
+  expect venue.play("ARRIVE 2 invalid; STEP 5000") == "rejected, rejected"
+  expect venue.times_of("rejected") == "time=1020 lane=1, time=2020 lane=1"
+  expect venue.shows("CROWD", "waiting=0 at_lanes=0 gone=2 longest_line=1")
 }

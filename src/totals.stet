@@ -29,7 +29,7 @@ pub fn Totals.record(edit self, event: Event) {
     :luggage => @luggage += 1
     :granted(_) => @granted += 1
     :unused(_) => @unused += 1
-    :opened | :closed | :reversed => {}
+    :rejected | :opened | :closed | :reversed => {}
     :mode_set(_) | :fault(_) | :repaired | :evacuation | :all_clear => {}
   }
 }

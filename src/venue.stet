@@ -68,7 +68,7 @@ pub type Venue {
   now: Size = 0,  // in ticks since the start
   evacuating_since: Size? = none,
   pub readonly ledger: Ledger = Ledger(),
-  pub readonly concourse: Concourse = Concourse(),
+  pub readonly concourse: Concourse,
 }
   // **The totals are the gates'.** Every grant is admitted, unused or pending in some lane.
   claim @ledger.totals.granted == @lanes.sum(lane => lane.gate.grants.issued)
@@ -97,7 +97,7 @@ pub type Venue {
     every index, lane in @lanes { lane.gate.faults == (old @lanes)[index].gate.faults }
   }
   // **Only a tick** settles a grant or changes the number inside. No order does.
-  claim every method except [tick] {
+  claim every method except [tick, move_lanes] {
     @ledger.totals.inside == old @ledger.totals.inside
       and @ledger.totals.admitted == old @ledger.totals.admitted
       and @ledger.totals.unused == old @ledger.totals.unused
@@ -121,7 +121,7 @@ pub type Venue {
   }
 
 pub fn Venue.new(lane_count: LaneCount) -> Venue {
-  Venue { lanes: List.filled(lane_count, Lane {}) }
+  Venue { lanes: List.filled(lane_count, Lane {}), concourse: Concourse(lane_count) }
 }
 
 fn Venue.visit_tables(edit self, edit visitor: Visitor) {
@@ -248,6 +248,14 @@ pub fn Venue.give_all_clear(edit self) {
 pub fn Venue.time_ms(self) -> Int { @now * ms_per_tick }
 
 pub fn Venue.tick(edit self) {
+  @move_lanes()
+  @end_scans()
+  @concourse.receive_arrivals(@now)
+  @start_scans()
+  @concourse.measure_line()
+}
+
+fn Venue.move_lanes(edit self) {
   claim @now == old @now + 1
 
   // **Reports.** Each lane takes one tick. What its gate reports is added to the journal once, in
@@ -290,7 +298,42 @@ pub fn Venue.tick(edit self) {
     events = @lanes[index].tick(is_evacuating)
     @ledger.report_all(@now, index + 1, events)
   }
+}
 
-  @concourse.receive_arrivals(@now)
-  @concourse.measure_line()
+// ## Readers
+
+// Breaking off a scan affects no other lane, so one pass does both that and finishing them.
+fn Venue.end_scans(edit self) {
+  for index in 0..@lanes.size {
+    scan = @concourse.readers[index] else continue
+    lane = @lanes[index]
+    if not (lane.gate.would_grant(@is_evacuating()) and lane.crowd.has_room_for(1)) {
+      @concourse.break_off_scan(index)
+    } else if scan.end <= @now {
+      @finish_scan(index) catch _ { panic("the lane takes a grant and a walker") }
+    }
+  }
+}
+
+fn Venue.finish_scan(edit self, index: Size) {
+  if @concourse.finish_scan(index) is some(script) {
+    _ = @grant(index + 1)
+    @send_walkers(index + 1, script, 1)
+  } else {
+    @ledger.report(@now, index + 1, :rejected)
+  }
+}
+
+fn Venue.is_reader_free(self, index: Size) -> Bool {
+  @concourse.readers[index] is none
+    and not @lanes[index].crowd.has_queue()
+    and @lanes[index].gate.would_grant(@is_evacuating())
+}
+
+fn Venue.start_scans(edit self) {
+  for index in 0..@lanes.size {
+    if @concourse.waiting.size() > 0 and @is_reader_free(index) {
+      @concourse.start_scan(index, @now)
+    }
+  }
 }
