@@ -2,7 +2,7 @@
 import shared_state { Table, Visitor }
 import ./holders { Holder, Line, Ticket }
 import ./refusal { Refusal }
-import ./walker { Script }
+import ./walker { Outcome, Script }
 
 const max_holders = 100_000
 
@@ -21,6 +21,7 @@ pub type Concourse {
   pub readonly waiting: Line = Line(),
   pub readonly readers: List<Scan?>,  // one for each lane
   walking: Map<Int, Scan> = Map(),    // the last scan of each who is in a lane or its queue
+  pub readonly entered: Size = 0,
   pub readonly gone: Size = 0,
   pub readonly longest_line: Size = 0,
 }
@@ -86,5 +87,18 @@ pub fn Concourse.finish_scan(edit self, reader: Size) -> Script? {
   }
 
   @walking[number] = scan
-  ticket.script
+  Script { ..ticket.script, holder: number }
+}
+
+// ## Leaving a lane
+
+pub fn Concourse.record(edit self, outcome: Outcome) {
+  scan = @walking.swap_remove(outcome.holder) else panic("they were in a lane or its queue")
+  match outcome.fate {
+    :entered => @entered += 1
+    :gone_home => @gone += 1
+    :back_in_line => return @waiting.join(scan.holder)
+  }
+
+  @tickets.remove(outcome.holder)
 }

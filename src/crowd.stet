@@ -3,7 +3,7 @@
 import shared_state { Queue, Visitor }
 import ./beams { Beams, beam_count }
 import ./refusal { Refusal }
-import ./walker { Script, View, Walker, min_gap }
+import ./walker { Outcome, Script, View, Walker, min_gap }
 
 const max_queue = 10_000
 
@@ -38,7 +38,8 @@ pub fn Crowd.blocked_beams(self) -> Beams {
   blocked
 }
 
-pub fn Crowd.tick(edit self, view: View) {
+// Returns what became of the ticket holders who are no longer in the lane or its queue.
+pub fn Crowd.tick(edit self, view: View) -> List<Outcome> {
   for index in 0..@walkers.size {
     if index > 0 and @walkers[index - 1].heading is not :onward { @walkers[index].give_way() }
     room = @room_for(index)
@@ -50,20 +51,35 @@ pub fn Crowd.tick(edit self, view: View) {
     @queue.push_front(last.script)
   }
 
+  var outcomes = List<Outcome>()
+  for walker in @walkers {
+    if walker.script.holder is some(holder)
+        and walker.has_left()
+        and walker.heading is not :giving_way {
+      outcomes.push(Outcome { holder, fate: walker.fate() })
+    }
+  }
+
   @walkers.retain(walker => not walker.has_left())
-  if view.is_evacuating and not @has_queue_heard_alarm { @thin_queue(view) }
+  if view.is_evacuating and not @has_queue_heard_alarm { @thin_queue(view, edit outcomes) }
   @has_queue_heard_alarm = view.is_evacuating
 
   if @queue.first() is some(script) and @may_step_in(script) {
     @walkers.push(Walker(script))
     @queue.pop_front()
   }
+
+  outcomes
 }
 
-fn Crowd.thin_queue(edit self, view: View) {
+fn Crowd.thin_queue(edit self, view: View, edit outcomes: List<Outcome>) {
   // Looking is much cheaper than `retain`, which copies everyone that it keeps.
   var is_anyone_put_off = false
-  @queue.each(script => if script.is_put_off(view) { is_anyone_put_off = true })
+  @queue.each(script => if script.is_put_off(view) {
+    is_anyone_put_off = true
+    if script.holder is some(holder) { outcomes.push(Outcome { holder, fate: :back_in_line }) }
+  })
+
   if is_anyone_put_off { @queue.retain(script => not script.is_put_off(view)) }
 }
 

@@ -14,7 +14,7 @@ test "after a tick of an evacuation, the queue has lost its entrants and nobody 
       expected.push(person.script())
     }
 
-    crowd.tick(View {
+    _ = crowd.tick(View {
       panels: Panels(),
       is_entry_green: false,
       is_exit_green: is_evacuating,

@@ -50,6 +50,7 @@ fn crowd(concourse: Concourse) -> Text {
     "expected={concourse.expected.size()}",
     "waiting={concourse.waiting.size()}",
     "at_lanes={concourse.at_lanes()}",
+    "entered={concourse.entered}",
     "gone={concourse.gone}",
     "longest_line={concourse.longest_line}",
   ]

@@ -487,7 +487,7 @@ test "a bad ARRIVE or CROWD is refused, and sends nobody" {
     expect venue.send(line) == "ERR bad_arguments"
   }
 
-  expect venue.send("CROWD") == "OK expected=0 waiting=0 at_lanes=0 gone=0 longest_line=0"
+  expect venue.send("CROWD") == "OK expected=0 waiting=0 at_lanes=0 entered=0 gone=0 longest_line=0"
 }
 
 test "each of a party arrives in the first tick after their share of its time" {
@@ -559,4 +559,79 @@ test "a bad ticket is rejected, and frees the reader in the same tick" {
   expect venue.play("ARRIVE 2 invalid; STEP 5000") == "rejected, rejected"
   expect venue.times_of("rejected") == "time=1020 lane=1, time=2020 lane=1"
   expect venue.shows("CROWD", "waiting=0 at_lanes=0 gone=2 longest_line=1")
+}
+
+test "a ticket holder has entered only once their case has" {
+  var venue = Venue(1)
+  expect venue.shows("ARRIVE 1 bag=80; STEP 4420; TOTALS", "admitted=1")
+  expect venue.shows("CROWD", "at_lanes=1 entered=0")
+  expect venue.shows("STEP 20; CROWD", "at_lanes=0 entered=1")
+}
+
+test "a ticket holder's companion is a tailgater" {
+  var venue = Venue(1)
+  expect venue.shows("ARRIVE 1 pair; STEP 10000; TOTALS", "inside=2 admitted=1 tailgaters=1")
+  expect venue.shows("CROWD", "entered=1")
+}
+
+test "those with a bad ticket or a change of mind go home" {
+  var venue = Venue(1)
+  _ = venue.send("ARRIVE 1 invalid; ARRIVE 1 turn=120; STEP 30000")
+  expect venue.ledger.journal.page_from(1).text
+    .starts_with("EVENT 1 time=1020 lane=1 rejected\nEVENT 2 time=2020 lane=1 granted grant=1\n")
+  expect venue.shows("TOTALS", "inside=0 turned_back=1 granted=1 unused=1")
+  expect venue.shows("CROWD", "entered=0 gone=2 longest_line=1")
+}
+
+test "an evacuation sends ticket holders back to the line until the all-clear" {
+  var venue = Venue(1)
+  expect venue.shows("ARRIVE 2; STEP 1200; EVACUATE; STEP 20000; CROWD", "waiting=2 at_lanes=0")
+  expect venue.shows("ALLCLEAR; STEP 20000; TOTALS", "admitted=2 granted=3 unused=1")
+  expect venue.times_of("granted") == "time=1020 lane=1, time=22220 lane=1, time=23240 lane=1"
+  expect venue.shows("CROWD", "entered=2 gone=0 longest_line=2")
+}
+
+test "one whom an evacuation takes out of a lane's queue is back in the line in that tick" {
+  var venue = Venue(1)
+  expect venue.shows("ARRIVE 1; STEP 1020; EVACUATE; STEP 20; CROWD", "waiting=1 at_lanes=0")
+}
+
+test "one who backs out in an evacuation goes home only if they had already turned" {
+  var venue = Venue(1)
+  (ms, fields) = each((1640, "waiting=1 gone=0"), (1660, "waiting=0 gone=1"))
+  expect venue.shows("ARRIVE 1 turn=60; STEP {ms}; EVACUATE; STEP 5000; CROWD", fields)
+}
+
+test "a ticket holder whose grant is taken gives up, and scans again" {
+  var venue = Venue(1)
+  _ = venue.send("WALK 1 in; ARRIVE 1; STEP 60000")
+  expect venue.shows("TOTALS", "inside=2 admitted=2 turned_back=1 granted=2")
+  expect venue.shows("CROWD", "entered=1 gone=0")
+}
+
+test "one who gives up before they come to their turn scans again too" {
+  var venue = Venue(1)
+  expect venue.shows("WALK 1 in; ARRIVE 1 turn=120; STEP 60000; TOTALS", "turned_back=2 granted=2")
+  expect venue.shows("CROWD", "entered=0 gone=1")
+}
+
+test "a ticket holder who gives way doesn't scan again" {
+  var venue = Venue(1)
+  expect venue.shows("ARRIVE 1 turn=200; ARRIVE 1; STEP 30000; TOTALS", "turned_back=2 granted=2")
+  expect venue.shows("CROWD", "at_lanes=0 entered=1 gone=1")
+}
+
+test "one whom a steward leads away on the inside has entered" {
+  var venue = Venue(1)
+  _ = venue.send("ARRIVE 1 bag=51; STEP 1020; WALK 1 in turn=20; STEP 1000")
+  _ = venue.send("FAULT 1 beam2; FAULT 1 beam3; FAULT 1 beam4; STEP 60000")
+  expect venue.shows("REPAIR 1; STEP 9980; CROWD", "at_lanes=1 entered=0")
+  expect venue.shows("STEP 20; CROWD", "at_lanes=0 entered=1")
+}
+
+test "those at lanes count toward the 100,000, and those who have entered or gone don't" {
+  var venue = Venue(2)
+  expect venue.send("ARRIVE 1; ARRIVE 1 invalid; STEP 20; ARRIVE 99999") == "ERR crowd_full"
+  expect venue.send("STEP 1000; ARRIVE 100000") == "ERR crowd_full"
+  expect venue.send("STEP 5000; ARRIVE 100000") == "OK"
 }

@@ -11,7 +11,7 @@ import ./ledger { Ledger }
 import ./panels { swing_ticks }
 import ./refusal { Refusal }
 import ./ticks { ms_per_tick }
-import ./walker { Script, View }
+import ./walker { Outcome, Script, View }
 
 pub type LaneCount = Int where 1 <= it <= 100
 
@@ -30,21 +30,24 @@ spec fn Lane.has_room_for_grant(self) -> Bool {
   @gate.mode is :entry | :both and @gate.faults.is_empty() and @gate.grants.pending() < 1000
 }
 
-fn Lane.tick(edit self, is_evacuating: Bool) -> List<Event> {
+// What a gate reported in a tick, and what became of the ticket holders who left its lane.
+data Report { events: List<Event>, outcomes: List<Outcome> }
+
+fn Lane.tick(edit self, is_evacuating: Bool) -> Report {
   // The panels don't close on anyone, even one who stepped between them in this very tick.
   claim if @is_obstructed() { @gate.panels.opening >= old @gate.panels.opening }
 
   // The gate is given every beam as it is, and all that it reports is passed on.
   claim (old @gate).ticked(@crowd.blocked_beams(), is_evacuating) is some((after, events))
     and identical(@gate, after)
-    and result == events
+    and result.events == events
 
-  claim admissions(result) == @gate.grants.spent - old @gate.grants.spent
-  claim lapses(result) == @gate.grants.lapsed - old @gate.grants.lapsed
-  claim issues(result) == 0 and @gate.grants.issued == old @gate.grants.issued
-  claim settle_once(result, old @gate.grants.settled(), @gate.grants.settled())
+  claim admissions(result.events) == @gate.grants.spent - old @gate.grants.spent
+  claim lapses(result.events) == @gate.grants.lapsed - old @gate.grants.lapsed
+  claim issues(result.events) == 0 and @gate.grants.issued == old @gate.grants.issued
+  claim settle_once(result.events, old @gate.grants.settled(), @gate.grants.settled())
 
-  @crowd.tick(View {
+  outcomes = @crowd.tick(View {
     panels: @gate.panels,
     is_entry_green: @gate.is_green(:outside, is_evacuating),
     is_exit_green: @gate.is_green(:inside, is_evacuating),
@@ -53,13 +56,13 @@ fn Lane.tick(edit self, is_evacuating: Bool) -> List<Event> {
   })
 
   // The gate goes second, so that its panels never act on an old reading.
-  @gate.tick(@crowd.blocked_beams(), is_evacuating)
+  Report { events: @gate.tick(@crowd.blocked_beams(), is_evacuating), outcomes }
 }
 
 // What a tick would make of a lane, and what it would report. Only claims use this.
 fn Lane.ticked(self, is_evacuating: Bool) -> (Lane, List<Event>)? {
   var lane = copy self
-  events = lane.tick(is_evacuating)
+  events = lane.tick(is_evacuating).events
   (lane, events)
 }
 
@@ -295,8 +298,9 @@ fn Venue.move_lanes(edit self) {
       }
     }
 
-    events = @lanes[index].tick(is_evacuating)
-    @ledger.report_all(@now, index + 1, events)
+    report = @lanes[index].tick(is_evacuating)
+    @ledger.report_all(@now, index + 1, report.events)
+    for outcome in report.outcomes { @concourse.record(outcome) }
   }
 }
 

@@ -47,7 +47,7 @@ fn Trial.about_to_pass(self) -> Script? {
 
 fn Trial.tick(edit self) {
   (was_open_by, leaving) = (@lane.gate.panels.opening, @about_to_pass())
-  reported = @lane.tick(@is_evacuating)
+  reported = @lane.tick(@is_evacuating).events
   if edit @witness is some(witness) {
     expect reported == witness.tick(@lane.crowd.walkers, @lane.gate.panels.opening, @is_evacuating)
   }

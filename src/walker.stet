@@ -32,6 +32,7 @@ pub data Script {
   tailgate_gap: Gap? = none,  // how closely they follow the one ahead, ignoring the lamp
   stop: Stop? = none,
   turn_at: Place? = none,  // where they change their mind and back out
+  holder: Size? = none,    // their number, if they're a ticket holder
 }
 
 pub type Gap = Int where min_gap <= it <= 80
@@ -59,6 +60,7 @@ pub type Walker {
   pub readonly script: Script,
   pub readonly front: Int = 0,
   pub readonly heading: Heading = :onward,
+  has_turned: Bool = false,  // by their own script
   stopped_ticks: Size = 0,
   waited_ticks: Size = 0,
 }
@@ -68,6 +70,10 @@ pub type Heading =
   | backing_out
   | giving_way  // backing out to let someone else do so, and will then try again
   | led_away    // taken out of the lane by a steward
+
+// How a ticket holder's time at a lane ended.
+pub data Outcome { holder: Size, fate: Fate }
+pub type Fate = entered | gone_home | back_in_line
 
 // The part of the lane that a body takes up, from `rear` to just short of `front`.
 data Body { rear: Int, front: Int }
@@ -115,6 +121,13 @@ pub fn Walker.has_left(self) -> Bool {
   }
 }
 
+// For someone who came from outside, and has left the lane.
+pub fn Walker.fate(self) -> Fate {
+  person = @person()
+  if person.rear + person.front >= lane_length { return :entered }
+  if @heading is :backing_out and @has_turned { :gone_home } else { :back_in_line }
+}
+
 pub fn Walker.block_beams(self, edit blocked: Beams) {
   @person().block_beams(@script.from, edit blocked)
   if @bag() is some(bag) { bag.block_beams(@script.from, edit blocked) }
@@ -133,6 +146,7 @@ pub fn Walker.step(edit self, view: View, room: Int?) {
     @stopped_ticks += 1
   } else if @heading is :onward and @script.turn_at is some(place) and @front >= place {
     @heading = :backing_out
+    @has_turned = true
   } else {
     @walk(view, room)
   }
