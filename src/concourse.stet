@@ -2,6 +2,8 @@
 import shared_state { Table, Visitor }
 import ./holders { Holder, Line, Ticket }
 import ./refusal { Refusal }
+import ./ticks { ms_per_tick }
+import ./waits { Waits }
 import ./walker { Outcome, Script }
 
 const max_holders = 100_000
@@ -21,7 +23,7 @@ pub type Concourse {
   pub readonly waiting: Line = Line(),
   pub readonly readers: List<Scan?>,  // one for each lane
   walking: Map<Int, Scan> = Map(),    // the last scan of each who is in a lane or its queue
-  pub readonly entered: Size = 0,
+  pub readonly entered: Waits = Waits(),
   pub readonly gone: Size = 0,
   pub readonly longest_line: Size = 0,
 }
@@ -34,6 +36,7 @@ pub fn Concourse.visit_tables(edit self, edit visitor: Visitor) {
   @tickets.visit(edit visitor)
   @expected.visit_tables(edit visitor)
   @waiting.visit_tables(edit visitor)
+  @entered.visit_tables(edit visitor)
 }
 
 pub fn Concourse.at_lanes(self) -> Int { @readers.count(scan => scan is not none) + @walking.size }
@@ -95,7 +98,7 @@ pub fn Concourse.finish_scan(edit self, reader: Size) -> Script? {
 pub fn Concourse.record(edit self, outcome: Outcome) {
   scan = @walking.swap_remove(outcome.holder) else panic("they were in a lane or its queue")
   match outcome.fate {
-    :entered => @entered += 1
+    :entered => @entered.add((scan.start - scan.holder.arrival) * ms_per_tick)
     :gone_home => @gone += 1
     :back_in_line => return @waiting.join(scan.holder)
   }

@@ -50,9 +50,12 @@ fn crowd(concourse: Concourse) -> Text {
     "expected={concourse.expected.size()}",
     "waiting={concourse.waiting.size()}",
     "at_lanes={concourse.at_lanes()}",
-    "entered={concourse.entered}",
+    "entered={concourse.entered.people}",
     "gone={concourse.gone}",
     "longest_line={concourse.longest_line}",
+    "wait_mean={concourse.entered.mean()}",
+    "wait_95={concourse.entered.percentile_95()}",
+    "wait_max={concourse.entered.longest}",
   ]
   "OK {fields.join(" ")}"
 }

@@ -466,6 +466,8 @@ fn Venue.shows(edit self, lines: Str, fields: Str) -> Bool {
   fields.words().all(field => reply.words().has(field))
 }
 
+const no_waits = "wait_mean=0 wait_95=0 wait_max=0"
+
 test "a bad ARRIVE or CROWD is refused, and sends nobody" {
   var venue = Venue(1)
   for line in [
@@ -487,7 +489,8 @@ test "a bad ARRIVE or CROWD is refused, and sends nobody" {
     expect venue.send(line) == "ERR bad_arguments"
   }
 
-  expect venue.send("CROWD") == "OK expected=0 waiting=0 at_lanes=0 entered=0 gone=0 longest_line=0"
+  expect venue.send("CROWD")
+    == "OK expected=0 waiting=0 at_lanes=0 entered=0 gone=0 longest_line=0 {no_waits}"
 }
 
 test "each of a party arrives in the first tick after their share of its time" {
@@ -517,6 +520,16 @@ fn Venue.times_of(self, word: Str) -> Text {
     .join(", ")
 }
 
+test "people who arrive far enough apart don't wait" {
+  var venue = Venue(1)
+  expect venue.shows("ARRIVE 3 over=10000; STEP 3320; CROWD", "expected=2")
+  expect venue.shows("STEP 20; CROWD", "expected=1")
+  expect venue.send("STEP 20000; CROWD")
+    == "OK expected=0 waiting=0 at_lanes=0 entered=3 gone=0 longest_line=0 {no_waits}"
+  expect venue.times_of("granted") == "time=1020 lane=1, time=4340 lane=1, time=7680 lane=1"
+  expect venue.times_of("admitted").starts_with("time=3400 ")
+}
+
 test "the line takes the free readers, lowest lane first" {
   var venue = Venue(2)
   expect venue.shows("ARRIVE 5 scan=3000; STEP 1000; CROWD", "waiting=3 at_lanes=2")
@@ -524,12 +537,16 @@ test "the line takes the free readers, lowest lane first" {
   _ = venue.send("STEP 20000")
   expect venue.times_of("granted")
     == "time=3020 lane=1, time=3020 lane=2, time=6040 lane=1, time=6040 lane=2, time=9060 lane=1"
+  expect venue.send("CROWD")
+    .ends_with("entered=5 gone=0 longest_line=3 wait_mean=2416 wait_95=6040 wait_max=6040")
 }
 
 test "someone whose lane breaks as they scan starts again at another" {
   var venue = Venue(2)
   _ = venue.send("ARRIVE 1 scan=3000; STEP 1000; FAULT 1 motor; STEP 10000")
   expect venue.times_of("granted") == "time=4020 lane=2"
+  expect venue.send("CROWD")
+    .ends_with("entered=1 gone=0 longest_line=0 wait_mean=1000 wait_95=1000 wait_max=1000")
 }
 
 test "a scan is broken off, even in its last tick, if the lane would refuse a grant or a walker" {
@@ -580,7 +597,7 @@ test "those with a bad ticket or a change of mind go home" {
   expect venue.ledger.journal.page_from(1).text
     .starts_with("EVENT 1 time=1020 lane=1 rejected\nEVENT 2 time=2020 lane=1 granted grant=1\n")
   expect venue.shows("TOTALS", "inside=0 turned_back=1 granted=1 unused=1")
-  expect venue.shows("CROWD", "entered=0 gone=2 longest_line=1")
+  expect venue.shows("CROWD", "entered=0 gone=2 longest_line=1 {no_waits}")
 }
 
 test "an evacuation sends ticket holders back to the line until the all-clear" {
@@ -588,7 +605,8 @@ test "an evacuation sends ticket holders back to the line until the all-clear" {
   expect venue.shows("ARRIVE 2; STEP 1200; EVACUATE; STEP 20000; CROWD", "waiting=2 at_lanes=0")
   expect venue.shows("ALLCLEAR; STEP 20000; TOTALS", "admitted=2 granted=3 unused=1")
   expect venue.times_of("granted") == "time=1020 lane=1, time=22220 lane=1, time=23240 lane=1"
-  expect venue.shows("CROWD", "entered=2 gone=0 longest_line=2")
+  expect venue.send("CROWD")
+    .ends_with("entered=2 gone=0 longest_line=2 wait_mean=21710 wait_95=22220 wait_max=22220")
 }
 
 test "one whom an evacuation takes out of a lane's queue is back in the line in that tick" {
