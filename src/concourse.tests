@@ -1,0 +1,222 @@
+// Plays generated arrivals and orders at a venue, beside a plain model of the rules in NOTES.md.
+// The model keeps everyone in one list, and grants and walks them by hand at lanes of its own. It
+// works out what became of them by watching where they go, and not from what a lane says.
+import ./events { Event }
+import ./orders { Action, Person }
+import ./protocol
+import ./replies
+import ./venue { Lane, Venue }
+import ./walker { View, Walker }
+
+const lane_count = 2
+type LaneNumber = Int where 1 <= it <= lane_count
+type Few = Int where 1 <= it <= 4
+
+// `over` and `scan` are in ticks, and 0 leaves the option out.
+data Arrival { size: Few, over: u8, scan: u8, luck: Few, person: Person }
+
+fn Arrival.entrant(self) -> Person { Person { ..@person, from: :outside, tailgate_gap: none } }
+
+// One party in four has bad tickets.
+fn Arrival.is_valid(self) -> Bool { @luck != 2 }
+
+fn Arrival.line(self) -> Text {
+  var line = Action.walk(@entrant()).line(1).replace("WALK 1 in", "ARRIVE {@size}")
+  if @over > 0 { line.add(" over={20 * Int(@over)}") }
+  if @scan > 0 { line.add(" scan={20 * Int(@scan)}") }
+  if not @is_valid() { line.add(" invalid") }
+  line
+}
+
+type Stage = expected | waiting | scanning(lane: Int) | walking(lane: Int) | entered | gone
+
+// Times are in milliseconds.
+data Fan {
+  order: Arrival,
+  k: Int,
+  sent_at: Int,
+  stage: Stage = :expected,
+  arrived_at: Int = 0,
+  scanned_at: Int = 0,
+  last_seen: Walker? = none,
+  has_turned: Bool = false,
+}
+
+type Model {
+  venue: Venue = Venue(lane_count),
+  lanes: List<Lane> = List.filled(lane_count, Lane {}),
+  fans: List<Fan> = [],
+  now: Int = 0,
+  is_evacuating: Bool = false,
+  longest_line: Int = 0,
+  events: List<Text> = [],  // those of this tick
+}
+
+fn Model.send(edit self, line: Str) {
+  :command(command) = protocol.parse(line) else panic("that isn't an order")
+  _ = replies.run(edit @venue, command)
+}
+
+fn Model.arrive(edit self, order: Arrival) {
+  @send(order.line())
+  for k in 0..order.size { @fans.push(Fan { order, k, sent_at: @now }) }
+}
+
+fn Model.order(edit self, number: LaneNumber, action: Action) {
+  @send(action.line(number)) catch _ { expect action is :grant }
+  edit lane = @lanes[number - 1]
+  match action {
+    :grant => _ = lane.gate.grant(@is_evacuating) catch _ {}
+    :walk(person) => lane.crowd.add(person.script(), 1)
+    :set_mode(mode) => lane.gate.set_mode(mode)
+    :break_part(fault) => lane.gate.break_part(fault)
+    :repair => lane.gate.repair()
+    :set_evacuating(is_on) => @is_evacuating = is_on
+  }
+}
+
+fn Model.note(edit self, index: Int, event: Event) {
+  @events.push("time={@now} lane={index + 1} {event.describe()}")
+}
+
+fn Model.move_lane(edit self, index: Int) {
+  gate = @lanes[index].gate
+  _ = @lanes[index].crowd.tick(View {
+    panels: gate.panels,
+    is_entry_green: gate.is_green(:outside, @is_evacuating),
+    is_exit_green: gate.is_green(:inside, @is_evacuating),
+    is_evacuating: @is_evacuating,
+    is_in_service: gate.faults.is_empty(),
+  })
+
+  blocked = @lanes[index].crowd.blocked_beams()
+  for event in @lanes[index].gate.tick(blocked, @is_evacuating) { @note(index, event) }
+  for id in 0..@fans.size {
+    if @fans[id].stage != :walking(index) { continue }
+    seen: Walker? = @lanes[index].crowd.walkers.first_where(walker => walker.script.holder == id)
+    @fans[id].watch(seen, @is_evacuating)
+  }
+}
+
+fn Fan.watch(edit self, seen: Walker?, is_evacuating: Bool) {
+  before = replace(edit @last_seen, seen)
+  if seen is some(walker) {
+    if before is some(was) and was.heading is :onward and walker.heading is :backing_out {
+      is_put_off = is_evacuating and was.front <= 85
+      @has_turned = not is_put_off and @order.person.turn_at is some(place) and was.front >= place
+    }
+  } else if before is some(was) and was.front > 100 {
+    @stage = :entered
+  } else if @has_turned {
+    @stage = :gone
+  } else if is_evacuating or before?.heading == :backing_out {
+    @stage = :waiting
+  }
+}
+
+fn Model.takes_grant(self, index: Int) -> Bool {
+  var gate = copy @lanes[index].gate
+  _ = gate.grant(@is_evacuating) catch _ { return false }
+  true
+}
+
+fn Model.scanner(self, index: Int) -> Int? {
+  @fans.find_where(fan => fan.stage == :scanning(index))
+}
+
+fn Model.run_readers(edit self) {
+  for index in 0..lane_count {
+    id = @scanner(index) else continue
+    if not @takes_grant(index) or @lanes[index].crowd.size() == 10_000 {
+      @fans[id].stage = :waiting
+    }
+  }
+
+  for index in 0..lane_count {
+    id = @scanner(index) else continue
+    order = @fans[id].order
+    if @now - @fans[id].scanned_at < if order.scan == 0 { 1000 } else { 20 * Int(order.scan) } {
+      continue
+    }
+
+    if order.is_valid() {
+      grant = @lanes[index].gate.grant(@is_evacuating)
+      @note(index, :granted(grant))
+      @lanes[index].crowd.add(Script { ..order.entrant().script(), holder: id }, 1)
+      @fans[id].stage = :walking(index)
+    } else {
+      @note(index, :rejected)
+      @fans[id].stage = :gone
+    }
+  }
+
+  for edit fan in @fans {
+    is_due = (@now - fan.sent_at) * fan.order.size > fan.k * 20 * fan.order.over
+    if fan.stage is :expected and is_due { (fan.stage, fan.arrived_at) = (:waiting, @now) }
+  }
+
+  for index in 0..lane_count {
+    crowd = @lanes[index].crowd
+    if @scanner(index) is none and crowd.size() == crowd.walkers.size and @takes_grant(index) {
+      first = @fans.filter(fan => fan.stage is :waiting).map(fan => fan.arrived_at).min()
+      id = @fans.find_where(fan => fan.stage is :waiting and fan.arrived_at == first) else continue
+      (@fans[id].stage, @fans[id].scanned_at) = (:scanning(index), @now)
+    }
+  }
+}
+
+fn Model.count(self, stage: Stage) -> Int { @fans.count(fan => fan.stage == stage) }
+
+fn Model.crowd(self) -> Text {
+  at_lanes = @fans.count(fan => fan.stage is :scanning(_) | :walking(_))
+  waits = @fans.filter(fan => fan.stage is :entered).map(fan => fan.scanned_at - fan.arrived_at)
+  limits = waits.filter(limit => 100 * waits.count(wait => wait <= limit) >= 95 * waits.size)
+  mean = if waits.is_empty() { 0 } else { waits.sum() / waits.size }
+  "OK expected={@count(:expected)} waiting={@count(:waiting)} at_lanes={at_lanes} "
+    + "entered={waits.size} gone={@count(:gone)} longest_line={@longest_line} "
+    + "wait_mean={mean} wait_95={limits.min() else 0} wait_max={waits.max() else 0}"
+}
+
+fn Model.wait(edit self, ticks: Int) {
+  for _ in 0..ticks {
+    @now += 20
+    @events.clear()
+    for index in 0..lane_count { @move_lane(index) }
+    @run_readers()
+    @longest_line = max(@longest_line, @count(:waiting))
+
+    start = @venue.ledger.journal.next_number()
+    @venue.tick()
+    page = @venue.ledger.journal.page_from(start)
+    expect page.text.lines().size == @events.size
+    for i, line in page.text.lines() {
+      expect line.cut_text(" inside=").0 == "EVENT {start + i} {@events[i]}"
+    }
+
+    expect replies.answer(@venue, :crowd) == @crowd()
+  }
+}
+
+fn Model.reopen(edit self, lane: LaneNumber) {
+  for action in [Action.set_evacuating(false), :repair, :set_mode(:both)] { @order(lane, action) }
+}
+
+type Rounds = List<(Arrival, u8, LaneNumber, Action, Action, u8)> where it.size <= 8
+
+test "in every tick, the events and CROWD are what a plain list of ticket holders gives" (
+  rounds: Rounds,
+) {
+  var model = Model {}
+  for (arrival, head_start, lane, first, second, ticks) in rounds {
+    model.arrive(arrival)
+    model.wait(head_start)
+    model.reopen(lane)
+    model.wait(ticks)
+    model.order(lane, first)
+    model.order(lane, second)
+  }
+
+  model.wait(50)
+  for lane in 1..=lane_count { model.reopen(lane) }
+  model.wait(1000)
+}
