@@ -214,6 +214,16 @@ test "callers who race for a lane's last grant get one between them" {
   })
 }
 
+test "callers who race for the last places in the crowd get just those between them" {
+  with_manual_clock(() => {
+    expect send("a", "ARRIVE 99998\n") == "OK\n"
+    answers = simulate(only: [], () => tasks.map_index(3, i => send("client-{i}", "ARRIVE 2\n")))
+    expect answers.count(answer => answer == "OK\n") == 1
+    expect answers.count(answer => answer.starts_with("ERR crowd_full ")) == 2
+    expect send("a", "CROWD\n").starts_with("OK expected=100000 ")
+  })
+}
+
 // ## Watching
 
 test "a watcher is sent what others cause, however long it has been silent" {
@@ -244,6 +254,19 @@ test "watchers get each event once and in order, while several callers grant, wa
     }
 
     expect send("a", "TOTALS\n").starts_with("OK inside=6 admitted=3 tailgaters=3 ")
+  })
+}
+
+test "each ticket is scanned once, while several callers send parties and step" {
+  with_manual_clock(() => {
+    _ = simulate(only: [], () => tasks.map_index(3, i => {
+      send("client-{i}", "ARRIVE 2 over=400\nSTEP 1200\nARRIVE 1 invalid\n")
+    }))
+
+    expect send("a", "STEP 6000\nCROWD\n")
+      .contains(" expected=0 waiting=0 at_lanes=0 entered=6 gone=3 ")
+    seen = send("a", "WATCH 1\n")
+    expect (seen.count(" granted "), seen.count(" rejected\n")) == (6, 3)
   })
 }
 

@@ -17,6 +17,8 @@ type Line =
   | order(Action, LaneNumber)
   | status(LaneNumber)
   | totals
+  | arrive(size: u8, over_ticks: u8, is_invalid: Bool)
+  | crowd
   | step(ticks: u8)
   | watch(from: u8?)
 
@@ -40,6 +42,9 @@ fn Line.text(self) -> Text {
     :order(action, lane) => action.line(lane)
     :status(lane) => "STATUS {lane}"
     :totals => "TOTALS"
+    :arrive(size, ticks, is_invalid) =>
+      "ARRIVE {size} over={20 * Int(ticks)} {if is_invalid { "invalid" } else { "scan=200" }}"
+    :crowd => "CROWD"
     :step(ticks) => "STEP {20 * Int(ticks)}"
     :watch(from) => if from is some(number) { "WATCH {number}" } else { "WATCH" }
   }
@@ -132,11 +137,12 @@ fn Mirror.reconnect(edit self) {
 fn Mirror.audit(edit self) {
   var expected = @events_from(@audited)
   @audited = @end()
-  for query in [protocol.Query.status(1), :status(2), :totals] {
+  for query in [protocol.Query.status(1), :status(2), :totals, :crowd] {
     expected.add("{replies.answer(@venue, query)}\n")
   }
 
-  expect write_bytes("auditor", "STATUS 1\nSTATUS 2\nTOTALS\n", 1s).bytes().utf8_lossy() == expected
+  expect write_bytes("auditor", "STATUS 1\nSTATUS 2\nTOTALS\nCROWD\n", 1s).bytes().utf8_lossy()
+    == expected
 }
 
 fn with_mirror(scene: fn(edit Mirror)) {

@@ -1,5 +1,5 @@
 // Runs the built server at its limits, over real sockets: 100 lanes, each with a full queue and all
-// the grants that it can hold, for the longest step.
+// the grants that it can hold, for the longest step. Then 100,000 ticket holders let themselves in.
 import exec
 import net
 import settings
@@ -9,14 +9,15 @@ import server/listener
 
 const lane_count = 100
 
-// Sends a request `times` times on a new connection, and returns the last reply.
-fn ask(port: net.Port, request: Str, times: Size = 1) -> Text {
+// Sends a request `times` times on a new connection, and returns the last reply. Each has to begin
+// with `start`.
+fn ask(port: net.Port, request: Str, times: Size = 1, start: Str = "OK") -> Text {
   socket = net.connect("127.0.0.1", port)
   var connection = listener.wrap_outgoing(socket.id(), 120s), reply = ""
   connection.send("{request}\n".repeat(times))
   for _ in 0..times {
     reply = connection.read_line(1024).utf8_lossy()
-    if not reply.starts_with("OK") { panic("{request} got {reply}") }
+    if not reply.starts_with(start) { panic("{request} got {reply}") }
   }
 
   reply
@@ -77,7 +78,33 @@ fn evacuate_during_step(port: net.Port) {
   if time_ms(port) == end { panic("the evacuation waited for the step") }
 }
 
+fn admit_ticket_holders(port: net.Port) {
+  _ = ask(port, "ARRIVE 100000 over=3000000 scan=2000")
+  _ = ask(port, "ARRIVE 1", start: "ERR crowd_full ")
+  _ = ask(port, "STEP 3600000")
+  expect_fields(ask(port, "TOTALS"), "inside=100000 admitted=100000 tailgaters=0 granted=100000")
+  expect_fields(ask(port, "CROWD"), "entered=100000 wait_max=0")
+
+  // As many again come all at once, and each lane takes one every 1,020 ms.
+  _ = ask(port, "ARRIVE 1")
+  _ = ask(port, "ARRIVE 99999")
+  _ = ask(port, "STEP 1100000")
+  expect_fields(
+    ask(port, "CROWD"),
+    "entered=200000 longest_line=99900 wait_mean=254745 wait_95=916980 wait_max=1018980",
+  )
+}
+
 fn main() {
+  with_server(port => {
+    rehearse(port)
+    evacuate_during_step(port)
+  })
+
+  with_server(admit_ticket_holders)
+}
+
+fn with_server<E>(use: fn(net.Port) fails E) {
   program = Env.get("PROGRAM") else panic("PROGRAM isn't set")
   port = settings.port("PORT") else panic("PORT isn't set")
   command =
@@ -86,8 +113,7 @@ fn main() {
     else panic("the server didn't start")
   if Exec.stream(server, :output)?.next() is none { panic("the server didn't start") }
 
-  rehearse(port)
-  evacuate_during_step(port)
+  use(port)
 
   // On Windows, :term is a kill.
   stopped = exec.stop(server, :term, 10s)
