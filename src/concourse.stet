@@ -13,8 +13,11 @@ pub type PartySize = Int where 1 <= it <= max_holders
 // Those whom one ARRIVE sends.
 pub data Party { size: PartySize, over_ticks: Size = 0, ticket: Ticket = Ticket {} }
 
-// `start` and `end` are ticks.
-pub data Scan { holder: Holder, start: Size, end: Size }
+// `start` is a tick.
+pub data Scan { holder: Holder, ticket: Ticket, start: Size }
+
+// How they walk in, once their ticket has been accepted.
+pub fn Scan.script(self) -> Script { Script { ..@ticket.script, holder: @holder.number } }
 
 pub type Concourse {
   pub readonly sent: Size = 0,
@@ -22,11 +25,18 @@ pub type Concourse {
   pub readonly expected: Line = Line(),
   pub readonly waiting: Line = Line(),
   pub readonly readers: List<Scan?>,  // one for each lane
-  walking: Map<Int, Scan> = Map(),    // the last scan of each who is in a lane or its queue
+  walking: List<Scan> = [],           // the last scan of each who is in a lane or its queue
   pub readonly entered: Waits = Waits(),
   pub readonly gone: Size = 0,
   pub readonly longest_line: Size = 0,
 }
+  // **Nobody is lost or counted twice.**
+  claim @sent == @expected.size() + @waiting.size() + @at_lanes() + @entered.people + @gone
+  claim every method except [send] { @sent == old @sent }
+  // Nobody comes back from inside, or from home.
+  claim every method {
+    @entered.people >= old @entered.people and @gone >= old @gone
+  }
 
 pub fn Concourse.new(lane_count: Size) -> Concourse {
   Concourse { readers: List.filled(lane_count, none) }
@@ -44,6 +54,11 @@ pub fn Concourse.at_lanes(self) -> Int { @readers.count(scan => scan is not none
 // ## Arriving
 
 pub fn Concourse.send(edit self, party: Party, now: Size) {
+  claim succeeds == (old @sent - @entered.people - @gone + party.size <= 100_000)
+  claim if succeeds {
+    @sent == old @sent + party.size and @expected.size() == old @expected.size() + party.size
+  }
+
   on_their_way = @expected.size() + @waiting.size() + @at_lanes()
   if on_their_way + party.size > max_holders { fail Refusal.crowd_full }
   for index in 0..party.size {
@@ -69,8 +84,10 @@ pub fn Concourse.measure_line(edit self) { @longest_line = max(@longest_line, @w
 
 // The head of the line takes a reader that nobody is using.
 pub fn Concourse.start_scan(edit self, reader: Size, now: Size) {
+  require @readers[reader] is none
+
   holder = @waiting.take_first()
-  @readers[reader] = Scan { holder, start: now, end: now + @tickets.at(holder.number).scan_ticks }
+  @readers[reader] = Scan { holder, ticket: @tickets.at(holder.number), start: now }
 }
 
 pub fn Concourse.break_off_scan(edit self, reader: Size) {
@@ -78,25 +95,26 @@ pub fn Concourse.break_off_scan(edit self, reader: Size) {
   @waiting.join(scan.holder)
 }
 
-// Returns how the holder walks in, or none if their ticket was bad and they've gone home.
-pub fn Concourse.finish_scan(edit self, reader: Size) -> Script? {
-  scan = @readers[reader].take() else panic("someone is scanning")
-  number = scan.holder.number
-  ticket = @tickets.at(number)
-  if not ticket.is_valid {
-    @tickets.remove(number)
-    @gone += 1
-    return none
+pub fn Concourse.finish_scan(edit self, reader: Size) {
+  claim every i, scan in @readers {
+    scan == if i == reader { none } else { (old @readers)[i] }
   }
 
-  @walking[number] = scan
-  Script { ..ticket.script, holder: number }
+  scan = @readers[reader].take() else panic("someone is scanning")
+  if scan.ticket.is_valid {
+    @walking.push(scan)
+  } else {
+    @tickets.remove(scan.holder.number)
+    @gone += 1
+  }
 }
 
 // ## Leaving a lane
 
 pub fn Concourse.record(edit self, outcome: Outcome) {
-  scan = @walking.swap_remove(outcome.holder) else panic("they were in a lane or its queue")
+  index = @walking.find_where(scan => scan.holder.number == outcome.holder)
+    else panic("they were in a lane or its queue")
+  scan = @walking.swap_remove(index)
   match outcome.fate {
     :entered => @entered.add((scan.start - scan.holder.arrival) * ms_per_tick)
     :gone_home => @gone += 1

@@ -17,16 +17,25 @@ pub data Holder { arrival: Size, number: Size }
 Holder is Ordered
 
 // Holders in order of arrival, whenever they joined.
-pub type Line { holders: PriorityQueue<Holder> = PriorityQueue() }
+pub type Line {
+  holders: PriorityQueue<Holder> = PriorityQueue(),
+  count: Size = 0,  // The queue makes no claims about its own size.
+}
 
 pub fn Line.new() -> Line { Line {} }
 
 pub fn Line.visit_tables(edit self, edit visitor: Visitor) { @holders.visit(edit visitor) }
 
-pub fn Line.size(self) -> Size { @holders.size() }
+pub fn Line.size(self) -> Size { @count }
 
 pub fn Line.first(self) -> Holder? { @holders.first() }
 
-pub fn Line.join(edit self, holder: Holder) { @holders.push(holder) }
+pub fn Line.join(edit self, holder: Holder) {
+  @holders.push(holder)
+  @count += 1
+}
 
-pub fn Line.take_first(edit self) -> Holder { @holders.pop() else panic("the line isn't empty") }
+pub fn Line.take_first(edit self) -> Holder {
+  @count -= 1
+  @holders.pop() else panic("the line isn't empty")
+}

@@ -2,7 +2,7 @@
 import shared_state { SharedState, Visitor }
 import tasks
 import ./beams
-import ./concourse { Concourse, Party }
+import ./concourse { Concourse, Party, Scan }
 import ./crowd { Crowd, Headcount }
 import ./events { Event, admissions, issues, lapses, settle_once }
 import ./faults { Fault }
@@ -73,6 +73,9 @@ pub type Venue {
   pub readonly ledger: Ledger = Ledger(),
   pub readonly concourse: Concourse,
 }
+  claim @concourse.readers.size == @lanes.size
+  // Only ARRIVE sends ticket holders.
+  claim every method except [send_holders] { @concourse.sent == old @concourse.sent }
   // **The totals are the gates'.** Every grant is admitted, unused or pending in some lane.
   claim @ledger.totals.granted == @lanes.sum(lane => lane.gate.grants.issued)
   claim @ledger.totals.admitted == @lanes.sum(lane => lane.gate.grants.spent)
@@ -180,6 +183,10 @@ pub fn Venue.grant(edit self, number: Int) -> Size {
       and @ledger.events_at(number) == (old @ledger).events_at(number) + [:granted(result)]
   }
 
+  claim every lane: Int? {
+    lane == number or @ledger.events_at(lane) == (old @ledger).events_at(lane)
+  }
+
   index = @index_of(number)
   is_evacuating = @is_evacuating()
   grant = @lanes[index].gate.grant(is_evacuating)
@@ -251,6 +258,36 @@ pub fn Venue.give_all_clear(edit self) {
 pub fn Venue.time_ms(self) -> Int { @now * ms_per_tick }
 
 pub fn Venue.tick(edit self) {
+  claim @now == old @now + 1
+
+  // **Reports.** Each lane takes one tick. What its gate and then its reader report is added to the
+  // journal once, in order and under its own number, and nothing else is.
+  claim every index, lane in old @lanes {
+    lane.ticked(old @is_evacuating()) is some((moved, events))
+      and @shows_scan(
+        index,
+        (old @concourse).readers[index],
+        moved,
+        (old @ledger).events_at(index + 1) + events,
+      )
+  }
+
+  claim every lane: Int? {
+    if not (lane is some(number) and 1 <= number <= @lanes.size) {
+      @ledger.events_at(lane) == (old @ledger).events_at(lane)
+    }
+  }
+
+  // A tick gives nobody a grant without a good ticket, and gives no ticket two.
+  claim every index, lane in @lanes {
+    lane.gate.grants.issued - (old @lanes)[index].gate.grants.issued
+      <= if (old @concourse).readers[index] is some(scan) and scan.ticket.is_valid { 1 } else { 0 }
+  }
+
+  // **Nobody waits while a reader is free.**
+  claim @concourse.waiting.size() == 0
+    or every index in 0..@lanes.size { not @has_idle_reader(index) }
+
   @move_lanes()
   @end_scans()
   @concourse.receive_arrivals(@now)
@@ -260,9 +297,7 @@ pub fn Venue.tick(edit self) {
 
 fn Venue.move_lanes(edit self) {
   claim @now == old @now + 1
-
-  // **Reports.** Each lane takes one tick. What its gate reports is added to the journal once, in
-  // order and under its own number, and nothing else is.
+  claim @concourse.readers == old @concourse.readers
   claim every index, lane in old @lanes {
     lane.ticked(old @is_evacuating()) is some((after, events))
       and identical(@lanes[index], after)
@@ -306,23 +341,124 @@ fn Venue.move_lanes(edit self) {
 
 // ## Readers
 
-// Breaking off a scan affects no other lane, so one pass does both that and finishing them.
-fn Venue.end_scans(edit self) {
-  for index in 0..@lanes.size {
-    scan = @concourse.readers[index] else continue
-    lane = @lanes[index]
-    if not (lane.gate.would_grant(@is_evacuating()) and lane.crowd.has_room_for(1)) {
-      @concourse.break_off_scan(index)
-    } else if scan.end <= @now {
-      @finish_scan(index) catch _ { panic("the lane takes a grant and a walker") }
+spec fn Venue.finishes(self, scan: Scan, lane: Lane) -> Bool {
+  is_broken_off = @is_evacuating() or not lane.has_room_for_grant() or lane.crowd.size() >= 10_000
+  not is_broken_off and @now - scan.start >= scan.ticket.scan_ticks
+}
+
+// **One good scan, one grant.** Whether a lane and its events are what its reader had to make of
+// `before` and `earlier` in this tick.
+spec fn Venue.shows_scan(self, index: Int, reader: Scan?, before: Lane, earlier: [Event]) -> Bool {
+  lane = @lanes.get(index) else return false
+  events = @ledger.events_at(index + 1)
+  if reader is some(scan) and @finishes(scan, before) {
+    if not scan.ticket.is_valid {
+      return identical(lane, before) and events == earlier + [:rejected]
     }
+
+    lane.gate.grants.issued == before.gate.grants.issued + 1
+      and events == earlier + [:granted(lane.gate.grants.issued)]
+      and before.with_entrant(scan.script()) is some(expected)
+      and identical(lane, expected)
+  } else {
+    identical(lane, before) and events == earlier
   }
 }
 
-fn Venue.finish_scan(edit self, index: Size) {
-  if @concourse.finish_scan(index) is some(script) {
-    _ = @grant(index + 1)
-    @send_walkers(index + 1, script, 1)
+// What a GRANT and then a WALK would make of a lane. Only claims use this.
+fn Lane.with_entrant(self, script: Script) -> Lane? {
+  var lane = copy self
+  _ = lane.gate.grant(false) catch _ { return none }
+  lane.crowd.add(script, 1) catch _ { return none }
+  lane
+}
+
+spec fn Venue.has_idle_reader(self, index: Int) -> Bool {
+  @lanes.get(index) is some(lane)
+    and @concourse.readers.get(index) is some(none)
+    and lane.crowd.size() == lane.crowd.walkers.size
+    and lane.has_room_for_grant()
+    and not @is_evacuating()
+}
+
+// Breaking off a scan affects no other lane, so one pass does both that and finishing them.
+fn Venue.end_scans(edit self) {
+  claim every index, lane in old @lanes {
+    @shows_scan(index, (old @concourse).readers[index], lane, (old @ledger).events_at(index + 1))
+  }
+
+  claim every lane: Int? {
+    if not (lane is some(number) and 1 <= number <= @lanes.size) {
+      @ledger.events_at(lane) == (old @ledger).events_at(lane)
+    }
+  }
+
+  for index in 0..@lanes.size {
+    invariant @lanes.size == old @lanes.size
+    invariant every i in index..@lanes.size {
+      identical(@lanes[i], (old @lanes)[i]) and @concourse.readers[i] == (old @concourse).readers[i]
+    }
+
+    invariant every i in 0..index {
+      @shows_scan(i, (old @concourse).readers[i], (old @lanes)[i], (old @ledger).events_at(i + 1))
+    }
+
+    invariant every lane: Int? {
+      if not (lane is some(number) and 1 <= number <= index) {
+        @ledger.events_at(lane) == (old @ledger).events_at(lane)
+      }
+    }
+
+    @end_scan(index)
+  }
+}
+
+fn Venue.end_scan(edit self, index: Size) {
+  require index < @lanes.size
+
+  claim @shows_scan(
+    index,
+    (old @concourse).readers[index],
+    (old @lanes)[index],
+    (old @ledger).events_at(index + 1),
+  )
+
+  // A scan that has finished can't finish again.
+  claim if (old @concourse).readers[index] is some(scan) and @finishes(scan, (old @lanes)[index]) {
+    @concourse.readers[index] is none
+  }
+
+  claim every i, lane in @lanes {
+    i == index
+      or (identical(lane, (old @lanes)[i]) and @concourse.readers[i] == (old @concourse).readers[i])
+  }
+
+  claim every lane: Int? {
+    lane == index + 1 or @ledger.events_at(lane) == (old @ledger).events_at(lane)
+  }
+
+  scan = @concourse.readers[index] else return
+  lane = @lanes[index]
+  if not (lane.gate.would_grant(@is_evacuating()) and lane.crowd.has_room_for(1)) {
+    @concourse.break_off_scan(index)
+  } else if scan.start + scan.ticket.scan_ticks <= @now {
+    @finish_scan(index, scan)
+  }
+}
+
+fn Venue.finish_scan(edit self, index: Size, scan: Scan) {
+  claim every i, reader in @concourse.readers {
+    i == index or reader == (old @concourse).readers[i]
+  }
+
+  claim every lane: Int? {
+    lane == index + 1 or @ledger.events_at(lane) == (old @ledger).events_at(lane)
+  }
+
+  @concourse.finish_scan(index)
+  if scan.ticket.is_valid {
+    _ = @grant(index + 1) catch _ { panic("the lane takes a grant") }
+    @send_walkers(index + 1, scan.script(), 1) catch _ { panic("the lane takes a walker") }
   } else {
     @ledger.report(@now, index + 1, :rejected)
   }
@@ -335,9 +471,13 @@ fn Venue.is_reader_free(self, index: Size) -> Bool {
 }
 
 fn Venue.start_scans(edit self) {
+  claim @concourse.waiting.size() == 0
+    or every index in 0..@lanes.size { not @has_idle_reader(index) }
+
   for index in 0..@lanes.size {
-    if @concourse.waiting.size() > 0 and @is_reader_free(index) {
-      @concourse.start_scan(index, @now)
-    }
+    invariant @concourse.waiting.size() == 0 or every i in 0..index { not @has_idle_reader(i) }
+
+    if @concourse.waiting.size() == 0 { return }
+    if @is_reader_free(index) { @concourse.start_scan(index, @now) }
   }
 }
