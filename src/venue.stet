@@ -394,7 +394,6 @@ fn Venue.end_scans(edit self) {
   }
 
   for index in 0..@lanes.size {
-    invariant @lanes.size == old @lanes.size
     invariant every i in index..@lanes.size {
       identical(@lanes[i], (old @lanes)[i]) and @concourse.readers[i] == (old @concourse).readers[i]
     }
