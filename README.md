@@ -34,6 +34,27 @@ There's one grant. The first person backs out, the second pulls a case, and the 
     > TOTALS
     OK inside=2 admitted=1 tailgaters=1 exited=0 wrong_way=0 turned_back=1 granted=1 unused=0 luggage=1 evacuating=false time=10000
 
+## How many lanes?
+Ticket holders find a lane and scan themselves in. In this rehearsal, 2,000 arrive in a quarter of an hour, a scan takes 2 s, and a lane breaks after five minutes. Start a server with `--lanes 4 --clock manual`.
+
+    > ARRIVE 2000 over=900000 scan=2000
+    OK
+    > STEP 300000
+    OK time=300000
+    > FAULT 1 motor
+    OK
+    > STEP 1500000
+    OK time=1800000
+    > CROWD
+    OK expected=0 waiting=0 at_lanes=0 entered=2000 gone=0 longest_line=516 wait_mean=138476 wait_95=324460 wait_max=347240
+
+The line grows to 516, and the longest wait is nearly six minutes. Type the same at a new server with `--lanes 6`, and nobody waits as long as a second.
+
+    > CROWD
+    OK expected=0 waiting=0 at_lanes=0 entered=2000 gone=0 longest_line=1 wait_mean=0 wait_95=0 wait_max=760
+
+Ticket holders wait in one line, in order of arrival. Each lane has a reader outside its beams, and the head of the line takes the lowest that's free. A good ticket acts as `GRANT` and then `WALK lane in`. Those who have a bad ticket, or back out by their own `turn`, go home. Anyone else who doesn't get in goes back to their place in the line, and scans again. NOTES.md has the exact rules.
+
 ## A lane
 
     outside   0 1 2 3 4 5 6 7 [8 9 | 10 11] 12 13 14 15 16 17 18 19   inside
@@ -50,11 +71,13 @@ A request is one line of up to 1,024 bytes. The reply is `OK …`, or `ERR reaso
 | `GRANT lane` | Grants one entry. Each lane numbers its own grants, and holds up to 1,000. One lapses once the lane has stood empty for a total of 10 s. |
 | `MODE lane in\|out\|both\|closed` | Sets the lane's direction, which is `in` at first. Entry needs a grant, and exit doesn't. |
 | `WALK lane in\|out [options]` | Adds to the lane's queue, which holds 10,000. People go in the order they were scripted. They wait at the panels to be let through, and give up after 10 s. |
+| `ARRIVE N [options]` | Sends 1 to 100,000 ticket holders, even in an evacuation. No more than 100,000 may be expected, waiting or at lanes at once. |
 | `FAULT lane motor\|beam0…beam19` | Breaks a part, which takes the lane out of service. |
 | `REPAIR lane` | Mends all of its faults. |
 | `EVACUATE`, `ALLCLEAR` | Opens every lane for exit, and returns them to their modes. |
 | `STATUS lane` | Shows the lane. Its panels are `closed`, `opening`, `open`, `closing` or `ajar`, and `#` is a beam that someone is blocking. |
 | `TOTALS` | Shows the number inside, and the counts for all lanes. |
+| `CROWD` | Shows where the ticket holders are, and how long they waited. |
 | `WATCH [number]` | Sends events on this connection from now on, or from that event on. They come before the reply to the command that caused them. The last 200,000 are kept, and `MISSED n` stands for older ones. |
 | `STEP ms` | Moves a manual clock on. |
 
@@ -68,6 +91,20 @@ A request is one line of up to 1,024 bytes. The reply is `OK …`, or `ERR reaso
 | `stop=CM,MS` | stands still for a time, 1 to 200 cm into the lane |
 | `turn=CM` | backs out from 1 to 200 cm into the lane |
 
+| Option of `ARRIVE` | Meaning |
+|-|-|
+| `over=MS` | Person k, from 0, arrives in the first tick that's more than k × MS ÷ N after the command. Without it, all arrive in the next tick. |
+| `scan=MS` | How long a scan takes, 1,000 by default. |
+| `invalid` | Their tickets are bad. |
+| `pace`, `bag`, `stop`, `turn`, `pair` | As for `WALK`. A pair is one ticket holder and a companion without a ticket. |
+
+| Field of `CROWD` | Meaning |
+|-|-|
+| `expected`, `waiting`, `at_lanes` | How many are yet to arrive, in the line, and at a reader or in a lane or its queue. |
+| `entered`, `gone` | How many are inside, with their cases, and how many went home. |
+| `longest_line` | The highest `waiting` at the end of any tick. |
+| `wait_mean`, `wait_95`, `wait_max` | The time from arrival to the start of the last scan, of those who have entered: the mean, rounded down, the smallest that at least 95% didn't exceed, and the longest. All are 0 until someone enters. |
+
 | Event | Meaning |
 |-|-|
 | `admitted grant=G inside=N`, `tailgater inside=N` | Someone came in, with a grant or without. |
@@ -75,6 +112,7 @@ A request is one line of up to 1,024 bytes. The reply is `OK …`, or `ERR reaso
 | `turned_back to=outside\|inside` | Someone left the lane by the end at which they came in. |
 | `luggage` | A case went through. |
 | `granted grant=G`, `unused grant=G` | A grant was issued, or lapsed. |
+| `rejected` | A reader refused a bad ticket. |
 | `opened`, `closed`, `reversed` | The panels finished a swing, or stopped closing to open again. |
 | `mode to=M`, `fault part=P`, `repaired`, `evacuation`, `all_clear` | A caller gave that order. The last two have `lane=all`. |
 
@@ -85,16 +123,20 @@ These hold for any readings of the beams, any faults and any orders. That a call
 - **One grant, one passage.** Each admission spends one grant, and nothing else spends one. Each grant that's no longer pending has been reported just once, by its lane and its number, as admitted or as unused. None lapses while a working beam in its lane is blocked. The moment at which one lapses is only tested.
 - **Backing out.** Whatever a gate sees leave by the end at which it came in makes no passage, and spends no grant. Once the lane is empty, no pending grant is still set aside for anyone.
 - **Tailgaters and luggage.** Whatever a gate sees leave is reported just as the gate judged it, and nothing else is reported as a person or a case. For this and for backing out, whether the gate saw and judged rightly is only tested.
-- **Reports.** In a tick, each gate is given its lane's beams as they are. What it reports is added to the journal once, in order and under its own lane, and nothing else is. Keeping the journal's last 200,000 events, wording them and sending them to watchers are only tested.
+- **Reports.** In a tick, each gate is given its lane's beams as they are. What it and then its lane's reader report is added to the journal once, in order and under its own lane, and nothing else is. Keeping the journal's last 200,000 events, wording them and sending them to watchers are only tested.
 - **Totals.** Each count is the number of such events that have been added to the journal, and `granted` is `admitted` plus `unused` plus what's pending in all the lanes. The number inside changes only by a reported passage, and then by one, except that it stays at 0 if someone leaves an empty venue. Wording the reply to `TOTALS` is only tested.
-- **Refusals.** A request that has been read and is then refused changes nothing in the venue, and doesn't start or move a watch. The venue refuses an order for a lane that exists only if it's a `WALK` that doesn't fit in the queue, or a `GRANT` for a lane that has 1,000, has a fault, isn't set for entry or is being evacuated.
+- **Ticket holders add up.** The first five counts of `CROWD` always add up to all who were sent, and `entered` and `gone` never fall. That each person is under the right count, and the wording of the reply, are only tested.
+- **One good scan, one grant.** A scan whose time is up, and that isn't broken off, finishes. With a good ticket it makes exactly one grant and adds one walker, and with a bad one it's reported as `rejected`. A tick makes no other grant. That a scan is of its own holder's ticket, and is timed from the right tick, is only tested.
+- **No idle readers.** After a tick, `waiting` is 0 or no reader is free. Who is taken from the line first, and by which lane, is only tested.
+- **Refusals.** A request that has been read and is then refused changes nothing in the venue, and doesn't start or move a watch. The venue refuses an order for a lane that exists only if it's a `WALK` that doesn't fit in the queue, or a `GRANT` for a lane that has 1,000, has a fault, isn't set for entry or is being evacuated. It refuses an `ARRIVE` just if more than 100,000 would be on their way.
 
 The proofs are about calls that return. Nothing proves that the server never panics: indexes, arithmetic and preconditions that aren't proved safe are checked at run time.
 
 ## What's only tested
 - **That a gate reads its beams rightly.** Generated crowds and orders are played beside a witness (src/witness.tests), a model that knows where everyone really is. In every tick, each report and the position of the panels have to be just what it says. With two failed beams in a lane, generated tests check the numbers of people who went in and out, but luggage may be miscounted. With more, so may people. The tests then only check that the panels hit nobody, a case by itself isn't taken for a person, each grant is reported once and the lane doesn't jam for good.
 - **Who leaves a queue in an evacuation.** Generated queues are compared with a plain list.
+- **Ticket holders.** When they arrive, the order of the line, what becomes of them and how long they wait. Generated arrivals and orders are played beside a plain list of people (src/concourse.tests), and the events and `CROWD` have to match it in every tick.
 - **What callers are told.** With a witness in each of three lanes, the replies to generated orders, the events, `STATUS` and `TOTALS` have to match word for word.
 - **The protocol.** The server is given generated lines, damaged ones and raw bytes, beside a copy of the venue that gets only the accepted ones. The two share a parser, so which lines are refused rests on examples.
 - **By examples:** how scripted people walk and wait, callers and watchers who act at once, a server that's full of connections, all of a full venue's grants lapsing at once, and keeping up with the real clock.
-- **At full size.** A script fills and evacuates a stadium of 100,000 through the built server, and orders an evacuation in the middle of an hour's `STEP`.
+- **At full size.** A script fills and evacuates a stadium of 100,000 through the built server, and orders an evacuation in the middle of an hour's `STEP`. It also admits 100,000 ticket holders who are spread out, and 100,000 who come at once.

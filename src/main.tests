@@ -338,3 +338,16 @@ test "the example in README.md" {
     expect send("a", "{requests}\n") == "{expected}\n"
   })
 }
+
+test "the rehearsal in README.md" {
+  (lanes, ending) = each(
+    ("4", "longest_line=516 wait_mean=138476 wait_95=324460 wait_max=347240"),
+    ("6", "longest_line=1 wait_mean=0 wait_95=0 wait_max=760"),
+  )
+  scenarios.run(main, settings: ["--port", "8090", "--clock", "manual", "--lanes", lanes], () => {
+    expect send("a", "ARRIVE 2000 over=900000 scan=2000\nSTEP 300000\n") == "OK\nOK time=300000\n"
+    expect send("a", "FAULT 1 motor\nSTEP 1500000\n") == "OK\nOK time=1800000\n"
+    expect send("a", "CROWD\n")
+      == "OK expected=0 waiting=0 at_lanes=0 entered=2000 gone=0 {ending}\n"
+  })
+}
