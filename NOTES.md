@@ -2,7 +2,8 @@
 
 ## Open questions
 These are the answers that the program gives until the owner says otherwise.
-- **Should a ticket holder ever stop trying?** No. One whose `stop` keeps them short of the first beam for 10 s, as in `ARRIVE 1 stop=1,11000`, lets each of their grants lapse. Left alone, they scan again for ever, and keep one of the 100,000 places.
+- **Who gets the last place, if several are scanning for it?** Whoever finishes first, and in a tie the lowest lane, even if another arrived earlier. A scan reserves no place, so the others go back to the line.
+- **May the number inside pass the capacity?** Yes. A capacity only stops grants, so a tailgater, or a ticket holder's companion, can still follow the last person in. `CAPACITY 1` and `ARRIVE 1 pair` end with two inside.
 
 ## Rules that must always hold
 1. One grant admits one counted passage. No grant is used twice, and one that nobody uses is reported.
@@ -14,6 +15,8 @@ These are the answers that the program gives until the owner says otherwise.
 7. No ticket holder is lost or counted twice: the first five counts of `CROWD` always add up to all who were sent.
 8. Each finished scan of a good ticket makes exactly one grant. No other scan makes any.
 9. After a tick, nobody waits in the line while a reader is free, and nobody has been taken from it ahead of an earlier arrival.
+10. No grant is made while the venue is full.
+11. A capacity never changes who may leave.
 
 ## Other rules
 - Leaving needs no grant. A lane that's set to `out` or `both` lets anyone out.
@@ -38,14 +41,20 @@ These are the answers that the program gives until the owner says otherwise.
 - Someone who is shut in by a fault waits for the repair. If they're still shut in 10 s after it, a steward leads them away, and they're counted by the side that they stood on.
 - A connection that isn't watching is closed after an hour of silence. Any connection is closed after a minute of silence in the middle of a line.
 
+### Capacity
+- The places left are the capacity, less the number inside, less the pending grants of all lanes, and never fewer than 0. The venue is full when none are left, and never without a capacity.
+- `GRANT` answers `venue_full` only if it has no other reason to refuse.
+- Lowering the capacity sends nobody out, and takes back no grant.
+
 ### Ticket holders
 - They wait in one line for the whole venue, and never tire of it. It's in order of the tick in which they arrived, with ties going to the earlier `ARRIVE`, and then to the earlier person in it.
 - A lane's reader is free if nobody is scanning there, nobody in the lane's queue has yet to step in, and the lane would accept a `GRANT`. Someone who has given way, and is back in the queue, has yet to step in.
 - At the end of each tick, after the lanes have moved, in this order:
-  1. A scan is broken off if its lane would now refuse a `GRANT` or one more walker. That person goes back to their place in the line. So a fault that's repaired before the next tick breaks off nothing.
-  2. Scans whose time is up end, lowest lane first. A good ticket acts as `GRANT lane` and then `WALK lane in` would. A bad one is `rejected`, and its holder goes home.
+  1. A scan is broken off if its lane would now refuse a `GRANT` or one more walker. That person goes back to their place in the line. So a fault that's repaired before the next tick breaks off nothing, and a full venue breaks off every scan, even of a bad ticket.
+  2. Scans whose time is up end, lowest lane first. A good ticket acts as `GRANT lane` and then `WALK lane in` would. A bad one is `rejected`, and its holder goes home. If a lower lane has just taken the last place, a good ticket's scan is broken off, and a bad one is still rejected. A scan whose time isn't up goes on, and is broken off in the next tick if the venue is still full.
   3. Those who are due arrive.
   4. People from the head of the line take the free readers, lowest lane first.
 - A ticket holder has entered once they and their case leave the lane by its inside end, or a steward leads them away on that side, even if they had turned. So `entered` can lag behind `admitted`.
 - One who backs out by their own `turn` goes home, even if an evacuation begins after they've turned. One who ends up outside for any other reason goes back to their place in the line in that tick, and must scan again. One who gives way stays at the lane, and doesn't.
+- A ticket holder never stops trying. One whose `stop` keeps them short of the first beam for 10 s, as in `ARRIVE 1 stop=1,11000`, lets each of their grants lapse. Left alone, they scan again for ever, and always count toward the 100,000.
 - `over=0` is refused, like any other time of 0.
