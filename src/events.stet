@@ -2,6 +2,7 @@
 import ./beams { Side }
 import ./faults { Fault }
 import ./gate { Mode }
+import ./totals { Capacity }
 
 // One person who went all the way through a lane.
 pub type Passage =
@@ -25,6 +26,7 @@ pub type Event =
   | repaired
   | evacuation
   | all_clear
+  | capacity_set(Capacity?)
 
 pub fn Event.describe(self) -> Text {
   match self {
@@ -45,6 +47,8 @@ pub fn Event.describe(self) -> Text {
     :repaired => "repaired"
     :evacuation => "evacuation"
     :all_clear => "all_clear"
+    :capacity_set(some(capacity)) => "capacity to={capacity}"
+    :capacity_set(none) => "capacity to=none"
   }
 }
 

@@ -6,12 +6,13 @@ import ./faults { Fault }
 import ./gate { Mode }
 import ./refusal { Refusal }
 import ./ticks { ms_per_tick }
+import ./totals { Capacity }
 import ./walker { Gap, Pace, Place, Script, Stop, min_gap }
 
 const max_duration_ms = 3_600_000
 const default_bag_gap = 30
 
-pub type Query = status(lane: Int) | totals | crowd
+pub type Query = status(lane: Int) | totals | crowd | capacity
 
 pub type Command =
   | grant(lane: Int)
@@ -22,6 +23,7 @@ pub type Command =
   | repair(lane: Int)
   | evacuate
   | all_clear
+  | set_capacity(Capacity?)
 
 pub type Request = query(Query) | command(Command) | step(ticks: Size) | watch(from: Int?)
 
@@ -45,6 +47,7 @@ type Verb =
   | repair
   | evacuate
   | allclear
+  | capacity
   | step
   | watch
 
@@ -63,6 +66,9 @@ fn parse_arguments(verb: Verb, arguments: [Str]) -> Request? {
     (:repair, [lane]) => :command(:repair(try number(lane)))
     (:evacuate, []) => :command(:evacuate)
     (:allclear, []) => :command(:all_clear)
+    (:capacity, []) => :query(:capacity)
+    (:capacity, ["none"]) => :command(:set_capacity(none))
+    (:capacity, [size]) => :command(:set_capacity(try Capacity.of(try number(size))))
     (:step, [ms]) => :step(try duration_in_ticks(ms))
     (:watch, []) => :watch(none)
     (:watch, [from]) => :watch(try number(from))

@@ -9,6 +9,7 @@ pub fn answer(venue: Venue, query: Query) -> Text {
     :status(lane) => status(venue.lane(lane))
     :totals => totals(venue)
     :crowd => crowd(venue.concourse)
+    :capacity => capacity(venue)
   }
 }
 
@@ -60,6 +61,11 @@ fn crowd(concourse: Concourse) -> Text {
   "OK {fields.join(" ")}"
 }
 
+fn capacity(venue: Venue) -> Text {
+  limit = venue.capacity else return "OK capacity=none places=none"
+  "OK capacity={limit} places={venue.ledger.totals.places_left(limit)}"
+}
+
 pub fn run(edit venue: Venue, command: Command) -> Text {
   claim if fails { identical(venue, old venue) }
 
@@ -79,6 +85,7 @@ pub fn run(edit venue: Venue, command: Command) -> Text {
     :repair(lane) => venue.repair(lane)
     :evacuate => venue.evacuate()
     :all_clear => venue.give_all_clear()
+    :set_capacity(limit) => venue.set_capacity(limit)
   }
 
   "OK"

@@ -653,3 +653,49 @@ test "those at lanes count toward the 100,000, and those who have entered or gon
   expect venue.send("STEP 1000; ARRIVE 100000") == "ERR crowd_full"
   expect venue.send("STEP 5000; ARRIVE 100000") == "OK"
 }
+
+// ## Capacity
+
+const no_capacity = "OK capacity=none places=none"
+
+test "each CAPACITY order is reported, even in an evacuation or if it changes nothing" {
+  var venue = Venue(1)
+  _ = venue.send(each("ALLCLEAR", "EVACUATE"))
+  for word in ["none", "0", "0", "1000000", "none"] {
+    expect venue.play("CAPACITY {word}; CAPACITY") == "capacity to={word}"
+    expect venue.send("CAPACITY") == "OK capacity={word} places={word}"
+  }
+}
+
+test "a bad CAPACITY is refused, and changes nothing" {
+  var venue = Venue(1)
+  expect venue.send("CAPACITY {each("-1", "1000001", "full", "1 2", "none 1")}")
+    == "ERR bad_arguments"
+  expect venue.send("CAPACITY") == no_capacity
+  expect venue.ledger.journal.page_from(1).text == ""
+}
+
+test "lowering the capacity takes back no grant, and sends nobody out" {
+  var venue = Venue(1)
+  _ = venue.send("GRANT 1; CAPACITY 0; WALK 1 in; STEP 5000")
+  expect venue.shows("TOTALS", "inside=1 admitted=1 tailgaters=0")
+  expect venue.send("CAPACITY") == "OK capacity=0 places=0"
+  expect venue.shows("CAPACITY 5; CAPACITY 0; STEP 5000; TOTALS", "inside=1")
+}
+
+test "someone with a grant takes just one place at each stride, even if they back out" {
+  var venue = Venue(1)
+  _ = venue.send("CAPACITY 3; GRANT 1; WALK 1 in {each("bag", "turn=160")}")
+  for _ in 0..250 {
+    expect venue.send("STEP 20; CAPACITY") == "OK capacity=3 places=2"
+  }
+}
+
+test "a tailgater takes a place, and one too many has to leave before any comes back" {
+  var venue = Venue(1)
+  expect venue.shows("CAPACITY 1; ARRIVE 1 pair; STEP 10000; TOTALS", "inside=2")
+  expect venue.shows("MODE 1 both; CAPACITY", "places=0")
+  for places in [0, 1, 1] {
+    expect venue.shows("WALK 1 out; STEP 5000; CAPACITY", "places={places}")
+  }
+}

@@ -1,6 +1,9 @@
 // What all the lanes have counted.
 import ./events { Event }
 
+// How many people the venue is licensed for.
+pub type Capacity = Int where 0 <= it <= 1_000_000
+
 pub type Totals {
   pub readonly inside: Size = 0,
   pub readonly admitted: Size = 0,
@@ -14,6 +17,11 @@ pub type Totals {
 }
 
 pub fn Totals.new() -> Totals { Totals {} }
+
+pub fn Totals.places_left(self, capacity: Capacity) -> Size {
+  pending = @granted - @admitted - @unused
+  max(capacity - @inside - pending, 0)
+}
 
 pub fn Totals.record(edit self, event: Event) {
   // **The number inside** changes only by a passage, and then by one, unless it would go below 0.
@@ -30,7 +38,7 @@ pub fn Totals.record(edit self, event: Event) {
     :granted(_) => @granted += 1
     :unused(_) => @unused += 1
     :rejected | :opened | :closed | :reversed => {}
-    :mode_set(_) | :fault(_) | :repaired | :evacuation | :all_clear => {}
+    :mode_set(_) | :fault(_) | :repaired | :evacuation | :all_clear | :capacity_set(_) => {}
   }
 }
 

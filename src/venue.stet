@@ -11,6 +11,7 @@ import ./ledger { Ledger }
 import ./panels { swing_ticks }
 import ./refusal { Refusal }
 import ./ticks { ms_per_tick }
+import ./totals { Capacity }
 import ./walker { Outcome, Script, View }
 
 pub type LaneCount = Int where 1 <= it <= 100
@@ -70,6 +71,7 @@ pub type Venue {
   lanes: List<Lane>,
   now: Size = 0,  // in ticks since the start
   evacuating_since: Size? = none,
+  pub readonly capacity: Capacity? = none,
   pub readonly ledger: Ledger = Ledger(),
   pub readonly concourse: Concourse,
 }
@@ -230,6 +232,13 @@ pub fn Venue.repair(edit self, number: Int) {
   index = @index_of(number)
   @lanes[index].gate.repair()
   @ledger.report(@now, number, :repaired)
+}
+
+// ## Capacity
+
+pub fn Venue.set_capacity(edit self, capacity: Capacity?) {
+  @capacity = capacity
+  @ledger.report(@now, none, :capacity_set(capacity))
 }
 
 // ## Evacuation
