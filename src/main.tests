@@ -135,8 +135,9 @@ test "callers who grant at once each get a grant of their own" {
 
 // All that a caller can see of a server with four lanes, without changing it.
 fn everything() -> Text {
-  seen = send("auditor", "STATUS 1\nSTATUS 2\nSTATUS 3\nSTATUS 4\nTOTALS\nCROWD\nWATCH 1\n")
-  expect seen.lines().count(line => line.starts_with("OK ")) == 7
+  seen =
+    send("auditor", "STATUS 1\nSTATUS 2\nSTATUS 3\nSTATUS 4\nTOTALS\nCROWD\nCAPACITY\nWATCH 1\n")
+  expect seen.lines().count(line => line.starts_with("OK ")) == 8
   seen
 }
 
@@ -150,6 +151,7 @@ table cause_of(reason: Refusal) -> (Text, Text) {
   :out_of_service  => ("FAULT 1 beam3\n", "GRANT 1")
   :evacuating      => ("EVACUATE\n", "GRANT 1")
   :too_many_grants => ("GRANT 1\n".repeat(999), "GRANT 1")
+  :venue_full      => ("CAPACITY 1\n", "GRANT 2")
   :queue_full      => ("WALK 1 in count=9990\n", "WALK 1 in count=10")
   :crowd_full      => ("ARRIVE 2\n", "ARRIVE 99999")
   :real_clock      => ("", "STEP 60000")

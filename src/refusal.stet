@@ -8,6 +8,7 @@ pub table Refusal | explanation: Str {
   out_of_service  | "the lane has a fault"
   evacuating      | "nobody may enter during an evacuation"
   too_many_grants | "the lane has too many pending grants"
+  venue_full      | "the venue has no places left"
   queue_full      | "the lane's queue has no room for that many"
   crowd_full      | "there's no room for that many ticket holders"
   real_clock      | "STEP needs a server that was started with --clock manual"

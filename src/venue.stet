@@ -191,6 +191,9 @@ pub fn Venue.grant(edit self, number: Int) -> Size {
 
   index = @index_of(number)
   is_evacuating = @is_evacuating()
+
+  // The lane's own reasons to refuse come first.
+  if @is_full() and @lanes[index].gate.would_grant(is_evacuating) { fail Refusal.venue_full }
   grant = @lanes[index].gate.grant(is_evacuating)
   @ledger.report(@now, number, :granted(grant))
   grant
@@ -239,6 +242,10 @@ pub fn Venue.repair(edit self, number: Int) {
 pub fn Venue.set_capacity(edit self, capacity: Capacity?) {
   @capacity = capacity
   @ledger.report(@now, none, :capacity_set(capacity))
+}
+
+fn Venue.is_full(self) -> Bool {
+  @capacity is some(capacity) and @ledger.totals.places_left(capacity) == 0
 }
 
 // ## Evacuation
@@ -390,7 +397,8 @@ spec fn Venue.has_idle_reader(self, index: Int) -> Bool {
     and not @is_evacuating()
 }
 
-// Breaking off a scan affects no other lane, so one pass does both that and finishing them.
+// One pass both breaks scans off and finishes them. A lane affects the others only by taking a
+// place, so they're all told whether the venue was full before any scan finished.
 fn Venue.end_scans(edit self) {
   claim every index, lane in old @lanes {
     @shows_scan(index, (old @concourse).readers[index], lane, (old @ledger).events_at(index + 1))
@@ -402,6 +410,7 @@ fn Venue.end_scans(edit self) {
     }
   }
 
+  was_full = @is_full()
   for index in 0..@lanes.size {
     invariant every i in index..@lanes.size {
       identical(@lanes[i], (old @lanes)[i]) and @concourse.readers[i] == (old @concourse).readers[i]
@@ -417,11 +426,11 @@ fn Venue.end_scans(edit self) {
       }
     }
 
-    @end_scan(index)
+    @end_scan(index, was_full)
   }
 }
 
-fn Venue.end_scan(edit self, index: Size) {
+fn Venue.end_scan(edit self, index: Size, was_full: Bool) {
   require index < @lanes.size
 
   claim @shows_scan(
@@ -447,10 +456,11 @@ fn Venue.end_scan(edit self, index: Size) {
 
   scan = @concourse.readers[index] else return
   lane = @lanes[index]
-  if not (lane.gate.would_grant(@is_evacuating()) and lane.crowd.has_room_for(1)) {
+  if was_full or not (lane.gate.would_grant(@is_evacuating()) and lane.crowd.has_room_for(1)) {
     @concourse.break_off_scan(index)
   } else if scan.start + scan.ticket.scan_ticks <= @now {
-    @finish_scan(index, scan)
+    has_lost_last_place = scan.ticket.is_valid and @is_full()
+    if has_lost_last_place { @concourse.break_off_scan(index) } else { @finish_scan(index, scan) }
   }
 }
 
@@ -476,6 +486,7 @@ fn Venue.is_reader_free(self, index: Size) -> Bool {
   @concourse.readers[index] is none
     and not @lanes[index].crowd.has_queue()
     and @lanes[index].gate.would_grant(@is_evacuating())
+    and not @is_full()
 }
 
 fn Venue.start_scans(edit self) {
