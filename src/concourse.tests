@@ -2,7 +2,7 @@
 // The model keeps everyone in one list, and grants and walks them by hand at lanes of its own. It
 // works out what became of them by watching where they go, and not from what a lane says.
 import ./events { Event }
-import ./orders { Action, Person }
+import ./orders { Action, Person, capacity_line }
 import ./protocol
 import ./replies
 import ./venue { Lane, Venue }
@@ -48,6 +48,8 @@ type Model {
   fans: List<Fan> = [],
   now: Int = 0,
   is_evacuating: Bool = false,
+  capacity: Int? = none,
+  inside: Int = 0,
   longest_line: Int = 0,
   events: List<Text> = [],  // those of this tick
 }
@@ -64,6 +66,7 @@ fn Model.arrive(edit self, order: Arrival) {
 
 fn Model.order(edit self, number: LaneNumber, action: Action) {
   @send(action.line(number)) catch _ { expect action is :grant }
+  if action is :grant and @is_full() { return }
   edit lane = @lanes[number - 1]
   match action {
     :grant => _ = lane.gate.grant(@is_evacuating) catch _ {}
@@ -75,7 +78,21 @@ fn Model.order(edit self, number: LaneNumber, action: Action) {
   }
 }
 
+fn Model.places_taken(self) -> Int { @inside + @lanes.sum(lane => lane.gate.grants.pending()) }
+
+fn Model.is_full(self) -> Bool { @capacity is some(limit) and @places_taken() >= limit }
+
+// Sets a capacity that leaves this many places, or lifts it.
+fn Model.leave_places(edit self, places: Int?) {
+  @capacity = places.map(count => max(@places_taken() + count, 0))
+  @send(capacity_line(@capacity))
+}
+
 fn Model.note(edit self, index: Int, event: Event) {
+  if event is :passage(passage) {
+    @inside = if passage is :exited | :wrong_way { max(@inside - 1, 0) } else { @inside + 1 }
+  }
+
   @events.push("time={@now} lane={index + 1} {event.describe()}")
 }
 
@@ -117,7 +134,7 @@ fn Fan.watch(edit self, seen: Walker?, is_evacuating: Bool) {
 fn Model.takes_grant(self, index: Int) -> Bool {
   var gate = copy @lanes[index].gate
   _ = gate.grant(@is_evacuating) catch _ { return false }
-  true
+  not @is_full()
 }
 
 fn Model.scanner(self, index: Int) -> Int? {
@@ -139,7 +156,9 @@ fn Model.run_readers(edit self) {
       continue
     }
 
-    if order.is_valid() {
+    if order.is_valid() and @is_full() {
+      @fans[id].stage = :waiting
+    } else if order.is_valid() {
       grant = @lanes[index].gate.grant(@is_evacuating)
       @note(index, :granted(grant))
       @lanes[index].crowd.add(Script { ..order.entrant().script(), holder: id }, 1)
@@ -219,4 +238,29 @@ test "in every tick, the events and CROWD are what a plain list of ticket holder
   model.wait(50)
   for lane in 1..=lane_count { model.reopen(lane) }
   model.wait(1000)
+}
+
+// Below 0, more places are taken than the capacity allows.
+type Places = Int where -1 <= it <= 3
+type TightRounds = List<(Arrival, Arrival, Places?, u8, LaneNumber, Action)> where it.size <= 8
+
+// Both parties come at once and scan for equally long, so that lanes often tie for the last place.
+test "they're still what the list gives when there are too few places" (rounds: TightRounds) {
+  var model = Model {}
+  for (first, second, places, ticks, lane, action) in rounds {
+    model.arrive(Arrival { ..first, size: 1, over: 0 })
+    model.arrive(Arrival { ..second, over: 0, scan: first.scan })
+    model.wait(1)
+    model.leave_places(places)
+    model.reopen(lane)
+    model.wait(ticks)
+    model.order(lane, action)
+    model.wait(ticks)
+  }
+
+  for lane in 1..=lane_count { model.reopen(lane) }
+  for _ in 0..3 {
+    model.leave_places(1)
+    model.wait(300)
+  }
 }

@@ -40,6 +40,10 @@ pub fn Action.line(self, lane: Int) -> Text {
   }
 }
 
+pub fn capacity_line(capacity: Int?) -> Text {
+  if capacity is some(limit) { "CAPACITY {limit}" } else { "CAPACITY none" }
+}
+
 fn Person.words(self) -> Text {
   var words: Text = if @from is :outside { "in" } else { "out" }
   words.add(" pace={@pace.name}")

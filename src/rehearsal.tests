@@ -1,10 +1,11 @@
 // Plays generated lines at a whole venue, with a witness in each lane. The replies, the events that
-// a watcher gets, STATUS and TOTALS all have to be just what the witnesses say, word for word.
+// a watcher gets, STATUS, TOTALS and CAPACITY all have to be what the witnesses say, word for word.
 import ./events { Event }
-import ./orders { Action, Person, mode_word, part_word }
+import ./orders { Action, Person, capacity_line, mode_word, part_word }
 import ./protocol
 import ./refusal { Refusal }
 import ./replies
+import ./totals { Capacity }
 import ./venue { Venue }
 import ./walker { Gap }
 import ./witness { Witness }
@@ -16,6 +17,7 @@ type Rehearsal {
   venue: Venue = Venue(lane_count),
   witnesses: List<Witness> = List.filled(lane_count, Witness()),
   is_evacuating: Bool = false,
+  capacity: Capacity? = none,
   time_ms: Int = 0,
   inside: Int = 0,
   counts: Map<Text, Int> = Map(),  // of the events so far, by their first word
@@ -47,6 +49,17 @@ fn Rehearsal.order(edit self, lane: LaneNumber, action: Action) {
   @check()
 }
 
+fn Rehearsal.set_capacity(edit self, capacity: Capacity?) {
+  @capacity = capacity
+  @note(none, :capacity_set(capacity))
+  expect @send(capacity_line(capacity)) == "OK"
+  @check()
+}
+
+fn Rehearsal.places(self) -> Int? {
+  max((try @capacity) - @inside - @witnesses.sum(witness => witness.pending()), 0)
+}
+
 fn Rehearsal.walker_counts(self) -> List<Int> {
   List.filled_by(lane_count, index => @venue.lane(index + 1).crowd.size() catch _ {
     panic("a lane")
@@ -58,7 +71,8 @@ fn Rehearsal.predict(edit self, lane: LaneNumber, action: Action) -> Text fails 
   is_evacuating = @is_evacuating
   match action {
     :grant => {
-      grant = @witnesses[lane - 1].grant(is_evacuating)
+      is_venue_full = @places() == 0
+      grant = @witnesses[lane - 1].grant(is_evacuating, is_venue_full)
       @note(lane, :granted(grant))
       return "OK grant={grant}"
     }
@@ -123,6 +137,7 @@ fn wording(event: Event) -> Text {
     :unused(grant) => "unused grant={grant}"
     :mode_set(mode) => "mode to={mode_word(mode)}"
     :fault(fault) => "fault part={part_word(fault)}"
+    :capacity_set(capacity) => capacity_line(capacity).replace("CAPACITY ", "capacity to=")
     else => "{event}"
   }
 }
@@ -141,6 +156,10 @@ fn Rehearsal.check(edit self) {
     "evacuating={@is_evacuating} time={@time_ms}",
   ]
   expect @send("TOTALS") == fields.join(" ")
+  expect @send("CAPACITY") == match (@capacity, @places()) {
+    (some(limit), some(places)) => "OK capacity={limit} places={places}"
+    else => "OK capacity=none places=none"
+  }
 
   var pending = 0
   for lane in 1..=lane_count {
@@ -192,6 +211,34 @@ test "reports that several lanes make at once are all kept" (
 
     rehearsal.wait(ticks)
     rehearsal.order(odd_lane, action)
+    rehearsal.wait(ticks)
+  }
+
+  rehearsal.finish()
+}
+
+type SmallCapacity = Int where 0 <= it <= 5
+
+// A witness judges those who leave without knowing the capacity.
+test "a small capacity stops grants, and changes nothing else in any lane" (
+  groups: List<(SmallCapacity?, LaneNumber, Person, Action, u8)>,
+) {
+  var rehearsal = Rehearsal {}
+  for (capacity, lane, person, action, ticks) in groups {
+    for opening in [
+      Action.set_evacuating(false),
+      :repair,
+      :set_mode(:both),
+      :grant,
+      :walk(person),
+    ] {
+      rehearsal.order(lane, opening)
+    }
+
+    rehearsal.wait(ticks)
+    rehearsal.set_capacity(capacity)
+    rehearsal.order(lane, action)
+    rehearsal.order(lane, :grant)
     rehearsal.wait(ticks)
   }
 

@@ -68,15 +68,18 @@ pub fn Witness.break_part(edit self, fault: Fault) {
 pub fn Witness.repair(edit self) { (@has_motor_failed, @failed_beam) = (false, none) }
 
 // Returns the number that the grant must get, or fails as the gate must.
-pub fn Witness.grant(edit self, is_evacuating: Bool) -> Int {
+pub fn Witness.grant(edit self, is_evacuating: Bool, is_venue_full: Bool = false) -> Int {
   if is_evacuating { fail Refusal.evacuating }
   if @has_fault() { fail Refusal.out_of_service }
   if @mode is :exit | :closed { fail Refusal.no_entry }
   if @grants.size == 1000 { fail Refusal.too_many_grants }
+  if is_venue_full { fail Refusal.venue_full }
   @issued += 1
   @grants.push(Grant { number: @issued })
   @issued
 }
+
+pub fn Witness.pending(self) -> Int { @grants.size }
 
 pub fn Witness.has_failed_beam(self) -> Bool { @failed_beam is not none }
 
