@@ -226,6 +226,20 @@ test "callers who race for the last places in the crowd get just those between t
   })
 }
 
+test "callers and a reader who race for the venue's last place get one between them" {
+  with_manual_clock(() => {
+    _ = send("a", "CAPACITY 1\nARRIVE 1\nSTEP 1000\n")
+    lines = ["GRANT 2\n", "GRANT 3\n", "STEP 20\n"]
+    answers = simulate(only: [], () => tasks.map_index(3, i => send("client-{i}", lines[i])))
+    seen = send("a", "WATCH 1\n")
+    expect seen.count(" granted ") == 1
+    for i in 0..2 {
+      has_won = seen.contains(" lane={i + 2} granted ")
+      expect answers[i].starts_with(if has_won { "OK grant=1\n" } else { "ERR venue_full " })
+    }
+  })
+}
+
 // ## Watching
 
 test "a watcher is sent what others cause, however long it has been silent" {

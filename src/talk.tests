@@ -3,7 +3,7 @@
 // refused one, or loses or repeats an event, the two soon differ.
 import server/scenarios { write_bytes }
 import ./main
-import ./orders { Action }
+import ./orders { Action, capacity_line }
 import ./venue { Venue }
 
 with scenarios
@@ -19,6 +19,8 @@ type Line =
   | totals
   | arrive(size: u8, over_ticks: u8, is_invalid: Bool)
   | crowd
+  | set_capacity(u8?)
+  | capacity
   | step(ticks: u8)
   | watch(from: u8?)
 
@@ -26,7 +28,7 @@ type Line =
 const odd_words: List<Text> = [
   "0", "1", "01", "-1", "+1", "1.0", "20", "9223372036854775807", "9223372036854775808", "in", "IN",
   "=", "bag=", "bag=81", "count=10000", "count=10001", "stop=,", "stop=1,20,20", "beam19", "beam20",
-  "é", "GRANT",
+  "é", "GRANT", "none", "1000000", "1000001",
 ]
 
 type Damage =
@@ -45,6 +47,8 @@ fn Line.text(self) -> Text {
     :arrive(size, ticks, is_invalid) =>
       "ARRIVE {size} over={20 * Int(ticks)} {if is_invalid { "invalid" } else { "scan=200" }}"
     :crowd => "CROWD"
+    :set_capacity(capacity) => capacity_line(capacity.map(limit => Int(limit)))
+    :capacity => "CAPACITY"
     :step(ticks) => "STEP {20 * Int(ticks)}"
     :watch(from) => if from is some(number) { "WATCH {number}" } else { "WATCH" }
   }
@@ -137,12 +141,12 @@ fn Mirror.reconnect(edit self) {
 fn Mirror.audit(edit self) {
   var expected = @events_from(@audited)
   @audited = @end()
-  for query in [protocol.Query.status(1), :status(2), :totals, :crowd] {
+  for query in [protocol.Query.status(1), :status(2), :totals, :crowd, :capacity] {
     expected.add("{replies.answer(@venue, query)}\n")
   }
 
-  expect write_bytes("auditor", "STATUS 1\nSTATUS 2\nTOTALS\nCROWD\n", 1s).bytes().utf8_lossy()
-    == expected
+  queries = "STATUS 1\nSTATUS 2\nTOTALS\nCROWD\nCAPACITY\n"
+  expect write_bytes("auditor", queries, 1s).bytes().utf8_lossy() == expected
 }
 
 fn with_mirror(scene: fn(edit Mirror)) {

@@ -1,5 +1,6 @@
 // Runs the built server at its limits, over real sockets: 100 lanes, each with a full queue and all
-// the grants that it can hold, for the longest step. Then 100,000 ticket holders let themselves in.
+// the grants that it can hold, for the longest step. Then 100,000 ticket holders let themselves in,
+// without a capacity and with one.
 import exec
 import net
 import settings
@@ -95,6 +96,21 @@ fn admit_ticket_holders(port: net.Port) {
   )
 }
 
+// All the lanes finish their scans together, so in the end a hundred of them tie for 50 places.
+fn stop_at_capacity(port: net.Port) {
+  _ = ask(port, "CAPACITY 99950")
+  _ = ask(port, "ARRIVE 100000")
+  _ = ask(port, "STEP 3600000")
+  expect_fields(ask(port, "TOTALS"), "inside=99950 granted=99950")
+  expect_fields(ask(port, "CROWD"), "waiting=50 at_lanes=0")
+  _ = ask(port, "GRANT {lane_count}", start: "ERR venue_full ")
+
+  _ = ask(port, "CAPACITY 1000000")
+  _ = ask(port, "STEP 5000")
+  expect_fields(ask(port, "CROWD"), "entered=100000")
+  expect_fields(ask(port, "CAPACITY"), "capacity=1000000 places=900000")
+}
+
 fn main() {
   with_server(port => {
     rehearse(port)
@@ -102,6 +118,7 @@ fn main() {
   })
 
   with_server(admit_ticket_holders)
+  with_server(stop_at_capacity)
 }
 
 fn with_server<E>(use: fn(net.Port) fails E) {
