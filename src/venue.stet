@@ -110,6 +110,19 @@ pub type Venue {
       and @ledger.totals.admitted == old @ledger.totals.admitted
       and @ledger.totals.unused == old @ledger.totals.unused
   }
+  // **No grant is made while the venue is full.** After an order or a tick that made any, there's
+  // still room for all who are inside or have a grant.
+  claim every method {
+    if @ledger.totals.granted > old @ledger.totals.granted { @is_within_capacity() }
+  }
+  claim every method except [set_capacity] { @capacity == old @capacity }
+  // **Who may leave** doesn't change with the capacity, or as the venue fills.
+  claim every method except [set_mode, break_part, repair, evacuate, give_all_clear] {
+    every index, lane in @lanes {
+      lane.gate.is_green(:inside, @is_evacuating())
+        == (old @lanes)[index].gate.is_green(:inside, old @is_evacuating())
+    }
+  }
   // **A refused order** changes nothing.
   claim every method {
     if fails { identical(self, old self) }
@@ -178,6 +191,7 @@ pub fn Venue.grant(edit self, number: Int) -> Size {
   claim succeeds
     == (@has_lane(number)
       and not @is_evacuating()
+      and old @has_place()
       and (old @lanes)[number - 1].has_room_for_grant())
   claim if succeeds {
     result == (old @lanes)[number - 1].gate.grants.issued + 1
@@ -239,12 +253,30 @@ pub fn Venue.repair(edit self, number: Int) {
 
 // ## Capacity
 
+spec fn Venue.places_taken(self) -> Int {
+  @ledger.totals.inside + @lanes.sum(lane => lane.gate.grants.pending())
+}
+
+spec fn Venue.has_place(self) -> Bool {
+  if @capacity is some(capacity) { @places_taken() < capacity } else { true }
+}
+
+spec fn Venue.is_within_capacity(self) -> Bool {
+  if @capacity is some(capacity) { @places_taken() <= capacity } else { true }
+}
+
 pub fn Venue.set_capacity(edit self, capacity: Capacity?) {
+  // It's always taken. It moves nobody, and takes back no grant.
+  claim succeeds and @capacity == capacity
+  claim identical(@lanes, old @lanes) and identical(@concourse, old @concourse)
+
   @capacity = capacity
   @ledger.report(@now, none, :capacity_set(capacity))
 }
 
 fn Venue.is_full(self) -> Bool {
+  claim result == not @has_place()
+
   @capacity is some(capacity) and @ledger.totals.places_left(capacity) == 0
 }
 
@@ -285,6 +317,7 @@ pub fn Venue.tick(edit self) {
         (old @concourse).readers[index],
         moved,
         (old @ledger).events_at(index + 1) + events,
+        was_full: not @has_place() and @ledger.totals.granted == old @ledger.totals.granted,
       )
   }
 
@@ -363,14 +396,24 @@ spec fn Venue.finishes(self, scan: Scan, lane: Lane) -> Bool {
 }
 
 // **One good scan, one grant.** Whether a lane and its events are what its reader had to make of
-// `before` and `earlier` in this tick.
-spec fn Venue.shows_scan(self, index: Int, reader: Scan?, before: Lane, earlier: [Event]) -> Bool {
+// `before` and `earlier` in this tick. `was_full` is about the venue before any scan finished.
+spec fn Venue.shows_scan(
+  self,
+  index: Int,
+  reader: Scan?,
+  before: Lane,
+  earlier: [Event],
+  was_full: Bool,
+) -> Bool {
   lane = @lanes.get(index) else return false
   events = @ledger.events_at(index + 1)
-  if reader is some(scan) and @finishes(scan, before) {
+  if reader is some(scan) and not was_full and @finishes(scan, before) {
     if not scan.ticket.is_valid {
       return identical(lane, before) and events == earlier + [:rejected]
     }
+
+    // A good ticket only goes without if other lanes have taken the last places.
+    if identical(lane, before) { return events == earlier and not @has_place() }
 
     lane.gate.grants.issued == before.gate.grants.issued + 1
       and events == earlier + [:granted(lane.gate.grants.issued)]
@@ -395,14 +438,24 @@ spec fn Venue.has_idle_reader(self, index: Int) -> Bool {
     and lane.crowd.size() == lane.crowd.walkers.size
     and lane.has_room_for_grant()
     and not @is_evacuating()
+    and @has_place()
 }
 
 // One pass both breaks scans off and finishes them. A lane affects the others only by taking a
 // place, so they're all told whether the venue was full before any scan finished.
 fn Venue.end_scans(edit self) {
   claim every index, lane in old @lanes {
-    @shows_scan(index, (old @concourse).readers[index], lane, (old @ledger).events_at(index + 1))
+    @shows_scan(
+      index,
+      (old @concourse).readers[index],
+      lane,
+      (old @ledger).events_at(index + 1),
+      not old @has_place(),
+    )
   }
+
+  // There was a place just if one is still left, or a scan took one.
+  claim (old @has_place()) == (@has_place() or @ledger.totals.granted != old @ledger.totals.granted)
 
   claim every lane: Int? {
     if not (lane is some(number) and 1 <= number <= @lanes.size) {
@@ -417,7 +470,13 @@ fn Venue.end_scans(edit self) {
     }
 
     invariant every i in 0..index {
-      @shows_scan(i, (old @concourse).readers[i], (old @lanes)[i], (old @ledger).events_at(i + 1))
+      @shows_scan(
+        i,
+        (old @concourse).readers[i],
+        (old @lanes)[i],
+        (old @ledger).events_at(i + 1),
+        was_full,
+      )
     }
 
     invariant every lane: Int? {
@@ -438,6 +497,7 @@ fn Venue.end_scan(edit self, index: Size, was_full: Bool) {
     (old @concourse).readers[index],
     (old @lanes)[index],
     (old @ledger).events_at(index + 1),
+    was_full,
   )
 
   // A scan that has finished can't finish again.
