@@ -55,6 +55,11 @@ The line grows to 516, and the longest wait is nearly six minutes. Type the same
 
 Ticket holders wait in one line, in order of arrival. Each lane has a reader outside its beams, and the head of the line takes the lowest that's free. A good ticket acts as `GRANT` and then `WALK lane in`. Those who have a bad ticket, or back out by their own `turn`, go home. Anyone else who doesn't get in goes back to their place in the line, and scans again. NOTES.md has the exact rules.
 
+## A full venue
+`CAPACITY` stops grants at a licensed number. The places left are the capacity, less the number inside and the pending grants of all lanes, and never fewer than 0. So one can come back when someone leaves or a grant lapses.
+
+While none is left, `GRANT` answers `ERR venue_full`, unless it has another reason to refuse. Ticket holders wait in their line, and go on by themselves once there's a place. Lowering the capacity sends nobody out, and takes back no grant. Tailgaters need no grant, so they can take the number inside past the capacity.
+
 ## A lane
 
     outside   0 1 2 3 4 5 6 7 [8 9 | 10 11] 12 13 14 15 16 17 18 19   inside
@@ -75,6 +80,8 @@ A request is one line of up to 1,024 bytes. The reply is `OK …`, or `ERR reaso
 | `FAULT lane motor\|beam0…beam19` | Breaks a part, which takes the lane out of service. |
 | `REPAIR lane` | Mends all of its faults. |
 | `EVACUATE`, `ALLCLEAR` | Opens every lane for exit, and returns them to their modes. |
+| `CAPACITY N\|none` | Sets the venue's capacity, from 0 to 1,000,000, or lifts it, even in an evacuation. There's none at first. |
+| `CAPACITY` | Answers `OK capacity=N places=N`, or `OK capacity=none places=none`. |
 | `STATUS lane` | Shows the lane. Its panels are `closed`, `opening`, `open`, `closing` or `ajar`, and `#` is a beam that someone is blocking. |
 | `TOTALS` | Shows the number inside, and the counts for all lanes. |
 | `CROWD` | Shows where the ticket holders are, and how long they waited. |
@@ -114,7 +121,7 @@ A request is one line of up to 1,024 bytes. The reply is `OK …`, or `ERR reaso
 | `granted grant=G`, `unused grant=G` | A grant was issued, or lapsed. |
 | `rejected` | A reader refused a bad ticket. |
 | `opened`, `closed`, `reversed` | The panels finished a swing, or stopped closing to open again. |
-| `mode to=M`, `fault part=P`, `repaired`, `evacuation`, `all_clear` | A caller gave that order. The last two have `lane=all`. |
+| `mode to=M`, `fault part=P`, `repaired`, `evacuation`, `all_clear`, `capacity to=N\|none` | A caller gave that order. The last three have `lane=all`. |
 
 ## What's proved
 These hold for any readings of the beams, any faults and any orders. That a caller's line is read rightly, and reaches the venue as that order, is only tested. Each says where else its proof stops.
@@ -128,15 +135,17 @@ These hold for any readings of the beams, any faults and any orders. That a call
 - **Ticket holders add up.** The first five counts of `CROWD` always add up to all who were sent, and `entered` and `gone` never fall. That each person is under the right count, and the wording of the reply, are only tested.
 - **One good scan, one grant.** A scan whose time is up, and that isn't broken off, finishes. With a good ticket it makes exactly one grant and adds one walker, and with a bad one it's reported as `rejected`. A tick makes no other grant. That a scan is of its own holder's ticket, and is timed from the right tick, is only tested.
 - **No idle readers.** After a tick, `waiting` is 0 or no reader is free. Who is taken from the line first, and by which lane, is only tested.
-- **Refusals.** A request that has been read and is then refused changes nothing in the venue, and doesn't start or move a watch. The venue refuses an order for a lane that exists only if it's a `WALK` that doesn't fit in the queue, or a `GRANT` for a lane that has 1,000, has a fault, isn't set for entry or is being evacuated. It refuses an `ARRIVE` just if more than 100,000 would be on their way.
+- **No grant while full.** After any order or tick that makes a grant, the number inside plus all pending grants is within the capacity. Only `CAPACITY` changes that limit, and it moves nobody and takes back no grant. Which lane gets the last place, the `capacity` event and the reply to `CAPACITY` are only tested.
+- **Who may leave.** Whether a lane lets people out changes only by `MODE`, `FAULT`, `REPAIR`, `EVACUATE` or `ALLCLEAR`, and never by a capacity or as the venue fills.
+- **Refusals.** A request that has been read and is then refused changes nothing in the venue, and doesn't start or move a watch. The venue refuses an order for a lane that exists only if it's a `WALK` that doesn't fit in the queue, a `GRANT` while the venue is full, or a `GRANT` for a lane that has 1,000, has a fault, isn't set for entry or is being evacuated. It refuses an `ARRIVE` just if more than 100,000 would be on their way.
 
 The proofs are about calls that return. Nothing proves that the server never panics: indexes, arithmetic and preconditions that aren't proved safe are checked at run time.
 
 ## What's only tested
 - **That a gate reads its beams rightly.** Generated crowds and orders are played beside a witness (src/witness.tests), a model that knows where everyone really is. In every tick, each report and the position of the panels have to be just what it says. With two failed beams in a lane, generated tests check the numbers of people who went in and out, but luggage may be miscounted. With more, so may people. The tests then only check that the panels hit nobody, a case by itself isn't taken for a person, each grant is reported once and the lane doesn't jam for good.
 - **Who leaves a queue in an evacuation.** Generated queues are compared with a plain list.
-- **Ticket holders.** When they arrive, the order of the line, what becomes of them and how long they wait. Generated arrivals and orders are played beside a plain list of people (src/concourse.tests), and the events and `CROWD` have to match it in every tick.
-- **What callers are told.** With a witness in each of three lanes, the replies to generated orders, the events, `STATUS` and `TOTALS` have to match word for word.
+- **Ticket holders.** When they arrive, the order of the line, what becomes of them and how long they wait. Generated arrivals, orders and capacities are played beside a plain list of people (src/concourse.tests), and the events and `CROWD` have to match it in every tick.
+- **What callers are told.** With a witness in each of three lanes, the replies to generated orders, the events, `STATUS`, `TOTALS` and `CAPACITY` have to match word for word.
 - **The protocol.** The server is given generated lines, damaged ones and raw bytes, beside a copy of the venue that gets only the accepted ones. The two share a parser, so which lines are refused rests on examples.
-- **By examples:** how scripted people walk and wait, callers and watchers who act at once, a server that's full of connections, all of a full venue's grants lapsing at once, and keeping up with the real clock.
-- **At full size.** A script fills and evacuates a stadium of 100,000 through the built server, and orders an evacuation in the middle of an hour's `STEP`. It also admits 100,000 ticket holders who are spread out, and 100,000 who come at once.
+- **By examples:** how scripted people walk and wait, callers and watchers who act at once, a server that's full of connections, 100,000 grants lapsing at once, and keeping up with the real clock.
+- **At full size.** A script fills and evacuates a stadium of 100,000 through the built server, and orders an evacuation in the middle of an hour's `STEP`. It also admits 100,000 ticket holders who are spread out, and 100,000 who come at once, and stops as many again at a capacity of 99,950.
