@@ -124,20 +124,29 @@ A request is one line of up to 1,024 bytes. The reply is `OK …`, or `ERR reaso
 | `mode to=M`, `fault part=P`, `repaired`, `evacuation`, `all_clear`, `capacity to=N\|none` | A caller gave that order. The last three have `lane=all`. |
 
 ## What's proved
-These hold for any readings of the beams, any faults and any orders. That a caller's line is read rightly, and reaches the venue as that order, is only tested. Each says where else its proof stops.
-- **The panels.** No tick and no order moves them toward closed while a beam beside them is blocked or has failed, and only `REPAIR` clears a fault. Which beams a scripted person blocks is only tested.
+These rules hold for any readings of the beams, any faults and any orders. They share three gaps, which are only tested:
+- that a caller's line is read rightly, and reaches the venue as that order
+- that a scripted person blocks the right beams, and that the gate tells from them who passed and who had permission. So "the number inside" means the gates' count.
+- that replies and events are worded rightly, and that events are kept and sent to watchers
+
+Each rule says where else its proof stops.
+- **The panels.** They never move toward closed while a beam beside them is blocked or has failed. Only `REPAIR` clears a fault.
 - **Evacuation.** `EVACUATE` is always taken, and only `ALLCLEAR` ends it. From 400 ms after it, on the simulation's clock, every lane is fully open. That the clock keeps going is only tested.
-- **One grant, one passage.** Each admission spends one grant, and nothing else spends one. Each grant that's no longer pending has been reported just once, by its lane and its number, as admitted or as unused. None lapses while a working beam in its lane is blocked. The moment at which one lapses is only tested.
-- **Backing out.** Whatever a gate sees leave by the end at which it came in makes no passage, and spends no grant. Once the lane is empty, no pending grant is still set aside for anyone.
-- **Tailgaters and luggage.** Whatever a gate sees leave is reported just as the gate judged it, and nothing else is reported as a person or a case. For this and for backing out, whether the gate saw and judged rightly is only tested.
-- **Reports.** In a tick, each gate is given its lane's beams as they are. What it and then its lane's reader report is added to the journal once, in order and under its own lane, and nothing else is. Keeping the journal's last 200,000 events, wording them and sending them to watchers are only tested.
-- **Totals.** Each count is the number of such events that have been added to the journal, and `granted` is `admitted` plus `unused` plus what's pending in all the lanes. The number inside changes only by a reported passage, and then by one, except that it stays at 0 if someone leaves an empty venue. Wording the reply to `TOTALS` is only tested.
-- **Ticket holders add up.** The first five counts of `CROWD` always add up to all who were sent, and `entered` and `gone` never fall. That each person is under the right count, and the wording of the reply, are only tested.
-- **One good scan, one grant.** A scan whose time is up, and that isn't broken off, finishes. With a good ticket it makes exactly one grant and adds one walker, and with a bad one it's reported as `rejected`. A tick makes no other grant. That a scan is of its own holder's ticket, and is timed from the right tick, is only tested.
-- **No idle readers.** After a tick, `waiting` is 0 or no reader is free. Who is taken from the line first, and by which lane, is only tested.
+- **One grant, one passage.** Each admission spends one grant, and nothing else spends one. Each grant that's no longer pending has been reported just once, as admitted or as unused. None lapses while a working beam in its lane is blocked. The moment at which one lapses is only tested.
+- **Backing out.** If a gate sees someone leave by the end at which they came in, it counts no passage and spends no grant. Once the lane is empty, no grant is still set aside for them.
+- **Tailgaters and luggage.** Each person or case that a gate sees leave is reported as what the gate took it for. No others are reported.
+- **Reports.** In each tick, a gate reads its own lane's beams as they are. All that it and the lane's ticket reader report becomes an event once, in order and under that lane. A tick makes no other events.
+- **Totals.** Each count in `TOTALS` is the number of such events so far, and `granted` is `admitted` plus `unused` plus all pending grants. The number inside changes only by a reported passage, and then by one, but never goes below 0.
+- **Ticket holders add up.** The first five counts of `CROWD` always add up to all who were sent, and `entered` and `gone` never fall. That each person really is where those counts say is only tested.
+- **One good scan, one grant.** A scan that lasts its full time finishes, unless its lane would refuse a `GRANT` or a `WALK`. A good ticket then makes exactly one grant, and a bad one is `rejected`. A tick makes no other grant. The rest is only tested: that a scan is of the right ticket, is timed from the right tick and isn't broken off without a reason, and that its holder then walks in.
+- **No idle readers.** After a tick, `waiting` is 0 unless every lane has someone scanning, has a queue or would refuse a `GRANT`. Who is taken from the line first, and by which lane, is only tested.
 - **No grant while full.** After any order or tick that makes a grant, the number inside plus all pending grants is within the capacity. Only `CAPACITY` changes that limit, and it moves nobody and takes back no grant. Which lane gets the last place, the `capacity` event and the reply to `CAPACITY` are only tested.
-- **Who may leave.** Whether a lane lets people out changes only by `MODE`, `FAULT`, `REPAIR`, `EVACUATE` or `ALLCLEAR`, and never by a capacity or as the venue fills.
-- **Refusals.** A request that has been read and is then refused changes nothing in the venue, and doesn't start or move a watch. The venue refuses an order for a lane that exists only if it's a `WALK` that doesn't fit in the queue, a `GRANT` while the venue is full, or a `GRANT` for a lane that has 1,000, has a fault, isn't set for entry or is being evacuated. It refuses an `ARRIVE` just if more than 100,000 would be on their way.
+- **Who may leave.** Permission to leave by a lane changes only by `MODE`, `FAULT`, `REPAIR`, `EVACUATE` or `ALLCLEAR`, and never by a capacity or as the venue fills. Which modes give that permission is only tested, and so is that the panels then open, outside an evacuation.
+- **Refusals.** A refused request changes nothing in the venue, and doesn't start or move a watch. A well-formed order is refused only if it's:
+  - for a lane that doesn't exist
+  - a `GRANT` while the venue is full or being evacuated, or for a lane that has a fault, isn't set for entry or has 1,000 pending
+  - a `WALK` that doesn't fit in the queue
+  - an `ARRIVE` that would put more than 100,000 on their way
 
 The proofs are about calls that return. Nothing proves that the server never panics: indexes, arithmetic and preconditions that aren't proved safe are checked at run time.
 
