@@ -142,7 +142,7 @@ Each rule says where else its proof stops.
 - **No idle readers.** After a tick, `waiting` is 0 unless every lane has someone scanning, has a queue or would refuse a `GRANT`. Who is taken from the line first, and by which lane, is only tested.
 - **No grant while full.** After any order or tick that makes a grant, the number inside plus all pending grants is within the capacity. Only `CAPACITY` changes that limit, and it moves nobody and takes back no grant. Which lane gets the last place, the `capacity` event and the reply to `CAPACITY` are only tested.
 - **Who may leave.** Permission to leave by a lane changes only by `MODE`, `FAULT`, `REPAIR`, `EVACUATE` or `ALLCLEAR`, and never by a capacity or as the venue fills. Which modes give that permission is only tested, and so is that the panels then open, outside an evacuation.
-- **Refusals.** A refused request changes nothing in the venue, and doesn't start or move a watch. A well-formed order is refused only if it's:
+- **Refusals.** A refused request changes nothing in the venue, and doesn't start or move a watch. Apart from `STEP` and `WATCH`, a well-formed order is refused only if it's:
   - for a lane that doesn't exist
   - a `GRANT` while the venue is full or being evacuated, or for a lane that has a fault, isn't set for entry or has 1,000 pending
   - a `WALK` that doesn't fit in the queue

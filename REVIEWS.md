@@ -19,4 +19,4 @@ README.md or NOTES.md allows each of these, but it could hurt a user.
 7. **Someone who obeys an evacuation can be accused.** `FAULT 1 beam11`, `WALK 1 out`, `EVACUATE`, `STEP 900`, `ALLCLEAR` and `STEP 5000` give `wrong_way`.
 
 ### What's called proved
-Three slips, each planted in a copy, left every claim proved: a good scan that adds no walker, a scan that's always broken off before its time is up, and panels that don't open for an exit unless a grant is pending. The program has none of them. README.md's list has to say that those parts are only tested.
+Three slips, each planted in a copy, left every claim proved: a good scan that adds no walker, a scan that's always broken off before its time is up, and panels that don't open for an exit unless a grant is pending. The program has none of them. README.md now says that those parts are only tested.
