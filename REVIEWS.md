@@ -20,3 +20,21 @@ README.md or NOTES.md allows each of these, but it could hurt a user.
 
 ### What's called proved
 Three slips, each planted in a copy, left every claim proved: a good scan that adds no walker, a scan that's always broken off before its time is up, and panels that don't open for an exit unless a grant is pending. The program has none of them. README.md now says that those parts are only tested.
+
+## 2027-01-08, a second look
+**No bug found.** This looked where the review above didn't, again on the built server, and its examples start in the same way. It didn't check what README.md calls proved.
+
+- Ticket holders who are interrupted. 31,500 scripts put an evacuation, a fault, a change of mode or `CAPACITY 0` at each tick of their first 5 s. About 78,000 random ones mixed their options with evacuations, modes and faults, at up to three lanes. Each holder ended inside or at home as scripted, `CROWD` agreed with `TOTALS`, and nobody was called a tailgater in a script without pairs.
+- Turning back, from 100 cm on, while up to two beams fail, are repaired and fail again. About 555,000 lone walkers and pairs, of whom two thirds turned, were all reported rightly.
+- The real clock against the manual one. Three random scripts, each with a stall of 15 s, gave the same events on both. In another run, 300 watchers all got the same events.
+- 200 callers' `STEP`s at once added up, and an `EVACUATE` among them was answered in 0.2 s. A watcher missed none of the 2.2 million events of another caller's `STEP`. `WATCH` was right at both ends of the last 200,000.
+- A bad line in the middle of 55,000, callers who hang up right after `EVACUATE`, bad flags, and a shutdown during a `STEP`.
+- One server took 1.2 million ticket holders, 12 evacuations and 12,000 watchers who reset their connections. Its memory stayed at 51 MB.
+
+### For the owner to decide
+The first four follow from the rules in README.md and NOTES.md, and the last is the server library's default. Each could hurt a user.
+1. **Two dawdlers for each lane can keep everyone else out.** At four lanes, send `ARRIVE 8 stop=1,12000` and `ARRIVE 1000`. After three hours, `CROWD` has `waiting=1000 entered=0`. Without the eight, nobody waits as long as five minutes. NOTES.md says that such a holder scans again for ever, but not that the line behind them may then never move.
+2. **The waits in `CROWD` leave out time spent stuck at a lane,** so a rehearsal can look far better than it was. At two lanes, send `MODE 1 both`, `ARRIVE 1`, `STEP 500`, `WALK 1 out count=1000` and `STEP 900000`. The holder takes over 14 minutes to get in, with lane 2 idle, and `wait_max` is 0.
+3. **A spare grant lasts as long as its lane is busy, and hides someone without a ticket.** `ARRIVE 500`, `ARRIVE 20 pair` and `STEP 3600000` give `tailgaters=20`. Send `ARRIVE 20 turn=120` first, and they give `tailgaters=0`: the companions get in some nine minutes later, on the grants left over by those who went home. A holder who has to scan again leaves a spare too, so one ticket can admit two people.
+4. **Someone who is coming in can block a lane's exit in an evacuation.** `ARRIVE 1 stop=100,600000`, `STEP 3000`, `EVACUATE`, `WALK 1 out count=100` and `STEP 540000` give `exited=0`, with the panels open. Tailgaters who are still queueing outside go first too. After `WALK 1 in tailgate count=1000` and `EVACUATE`, a `WALK 1 out` takes ten minutes.
+5. **A connection that's kept ready for an evacuation can be dropped when the server fills,** if it has never sent anything. With a limit of 200 open files, open one, wait 7 s, and add watchers until one is refused. The first connection then gets `ERR busy`, and its `EVACUATE` isn't carried out. NOTES.md leads one to rely on a connection "that's already open".
