@@ -458,6 +458,22 @@ test "someone who walks in during an evacuation is a tailgater, even if a grant 
     == "granted grant=1, evacuation, opened, tailgater inside=1, unused grant=1"
 }
 
+test "tailgaters outside don't hold up those who are being evacuated" {
+  var venue = Venue(1)
+  _ = venue.send("WALK 1 in tailgate count=50; EVACUATE; WALK 1 out count=5; STEP 30000")
+  expect venue.times_of("exited")
+    == [2380, 3240, 4100, 4960, 5820].map(ms => "time={ms} lane=1").join(", ")
+  expect venue.shows("TOTALS", "tailgaters=0 exited=5 wrong_way=0 turned_back=0")
+}
+
+test "an evacuation ends the stop of someone who is standing in the way out" {
+  var venue = Venue(1)
+  _ = venue.send("ARRIVE 1 stop=100,600000; STEP 3000; EVACUATE; WALK 1 out count=5; STEP 30000")
+  expect venue.times_of("admitted") == "time=4360 lane=1"
+  expect venue.shows("TOTALS", "inside=0 admitted=1 tailgaters=0 exited=5")
+  expect venue.shows("CROWD", "entered=1")
+}
+
 // ## Ticket holders
 
 // Whether the reply to the last of some lines has all of these fields.
