@@ -212,6 +212,40 @@ test "a gate with two unreliable beams counts exactly who went through" (
   expect Traffic { ..trial.reported, bags: 0 } == Traffic { ..trial.real, bags: 0 }
 }
 
+// The longest that people can take to clear a lane without stopping: one with a case goes all the
+// way through from the panels, and the next then turns at the far end, both at a slow pace.
+const clearing_ticks = 11 * 50
+
+test "in an evacuation nobody steps in from outside, and those in the lane are soon out of it" (
+  early: List<Person>,
+  head_start: u8,
+  late: List<(Person, u8)>,
+) {
+  var trial = Trial {}
+  for person in early {
+    var script = Script { ..person.script(), from: :outside }
+    if edit script.stop is some(stop) { stop.ticks = 3600 * 50 }
+    trial.act(:grant)
+    trial.lane.crowd.add(script, 1)
+  }
+
+  trial.play(:grant, head_start)
+  trial.act(:set_evacuating(true))
+  for tick in 0..=clearing_ticks {
+    for (person, due) in late {
+      if due == tick { trial.act(:walk(person)) }
+    }
+
+    trial.tick()
+    expect not trial.lane.crowd.walkers.any(walker => {
+      walker.script.from is :outside and (walker.front == 0 or tick == clearing_ticks)
+    })
+  }
+
+  trial.finish()
+  expect trial.reported == trial.real
+}
+
 // ## Cases that a long search found, in which something that has been reported shows again
 
 const leaver = Person {

@@ -140,6 +140,14 @@ pub fn Walker.give_way(edit self) {
 // Takes one tick's step, if the gate allows it. `room` is how far the others let them go, or none
 // if nobody is in the way.
 pub fn Walker.step(edit self, view: View, room: Int?) {
+  // **The way out.** In an evacuation, nobody from outside stands for a stop, and those who haven't
+  // reached the panels back out. People who are leaving keep their stops.
+  claim if view.is_evacuating and @script.from is :outside {
+    @stopped_ticks == old @stopped_ticks and (old @front > 85 or @heading is :backing_out)
+  } else {
+    @script == old @script
+  }
+
   if @script.is_put_off(view) and not @has_reached_panels() { @heading = :backing_out }
 
   if @is_at_scripted_stop() {
