@@ -17,6 +17,7 @@ These are the answers that the program gives until the owner says otherwise.
 9. After a tick, nobody waits in the line while a reader is free, and nobody has been taken from it ahead of an earlier arrival.
 10. No grant is made while the venue is full.
 11. A capacity never changes who may leave.
+12. In an evacuation, nobody steps into a lane from outside, and nobody from outside stands in one for a `stop`.
 
 ## Other rules
 - Leaving needs no grant. A lane that's set to `out` or `both` lets anyone out.
@@ -34,7 +35,7 @@ These are the answers that the program gives until the owner says otherwise.
 - The panels stay open for anyone who has reached them, with permission or without, so that they can back out. They close for the next person without permission only once that person has blocked four beams.
 - A failed motor leaves the panels where they are. An evacuation opens them by their springs, and they then stay open until it's repaired.
 - A failed beam beside the panels keeps them open if they aren't shut, but doesn't open them if they are.
-- In an evacuation, people who were to enter back out or leave the queue, unless they've reached the panels or are scripted as tailgaters. Those who never stepped in aren't reported.
+- In an evacuation, people who were to enter, tailgaters too, back out or leave the queue. Those who never stepped in aren't reported. One who has reached the panels goes on as scripted, but without their `stop`, which the all-clear doesn't bring back. People who are leaving keep their stops.
 - People move in whole strides of 1 to 6 cm, so they may stop or turn up to 5 cm past the place in their script.
 - A lane is single file. People from the other end wait until it's empty, and those behind someone who backs out give way and then try again. The gate reports each of them as turning back.
 - Someone who backs out before they block four beams can't be told from luggage, and isn't reported. A pair that does so before it blocks seven is reported as one person. Each failed beam can move either limit by one.

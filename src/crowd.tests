@@ -22,9 +22,7 @@ test "after a tick of an evacuation, the queue has lost its entrants and nobody 
       is_in_service: true,
     })
 
-    if is_evacuating {
-      expected.retain(script => script.from is :inside or script.tailgate_gap is not none)
-    }
+    if is_evacuating { expected.retain(script => script.from is :inside) }
 
     var queued = List<Script>()
     crowd.queue.each(script => queued.push(script))

@@ -452,10 +452,17 @@ test "those who were to enter leave the queue, even from behind people who are l
   expect venue.status("walkers") == "503"
 }
 
-test "someone who walks in during an evacuation is a tailgater, even if a grant is pending" {
+test "nobody walks in during an evacuation, even if a grant is pending" {
   var venue = Venue(1)
-  expect venue.play("GRANT 1; EVACUATE; WALK 1 in tailgate; STEP 15000")
-    == "granted grant=1, evacuation, opened, tailgater inside=1, unused grant=1"
+  expect venue.play("GRANT 1; EVACUATE; WALK 1 in {each("", "tailgate")}; STEP 15000")
+    == "granted grant=1, evacuation, opened, unused grant=1"
+}
+
+test "a tailgater backs out in an evacuation, unless they've reached the panels" {
+  var venue = Venue(1)
+  (ms, fields) = each((1460, "tailgaters=0 turned_back=1"), (1480, "tailgaters=1 turned_back=0"))
+  _ = venue.send("GRANT 1; WALK 1 in; WALK 1 in tailgate; STEP {ms}")
+  expect venue.shows("EVACUATE; STEP 5000; TOTALS", "admitted=1 {fields}")
 }
 
 test "tailgaters outside don't hold up those who are being evacuated" {
@@ -472,6 +479,19 @@ test "an evacuation ends the stop of someone who is standing in the way out" {
   expect venue.times_of("admitted") == "time=4360 lane=1"
   expect venue.shows("TOTALS", "inside=0 admitted=1 tailgaters=0 exited=5")
   expect venue.shows("CROWD", "entered=1")
+}
+
+test "a stop that an evacuation cancels isn't made after the all-clear, but a turn still is" {
+  var venue = Venue(1)
+  (turn, fields) = each(("", "admitted=1 turned_back=0"), ("turn=180", "admitted=0 turned_back=1"))
+  _ = venue.send("GRANT 1; WALK 1 in stop={each(90, 150)},600000 {turn}; STEP 1000")
+  expect venue.shows("EVACUATE; STEP 20; ALLCLEAR; STEP 5000; TOTALS", fields)
+}
+
+test "someone who is leaving keeps their stop in an evacuation" {
+  var venue = Venue(1)
+  _ = venue.send("EVACUATE; WALK 1 out stop=100,5000; STEP 10000")
+  expect venue.times_of("exited") == "time=7380 lane=1"
 }
 
 // ## Ticket holders

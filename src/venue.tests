@@ -170,14 +170,26 @@ test "in a dense crowd with a grant each, all who don't turn back get in, and no
   expect (trial.reported.people_in, trial.tailgaters) == (expected, 0)
 }
 
+// An evacuation keeps the lane open for those who leave, and a failed motor for tailgaters from
+// either end.
+fn Trial.open_up(edit self, is_evacuating: Bool) {
+  @act(:set_evacuating(true))
+  if is_evacuating { return }
+  @play(:break_part(:motor), swing_ticks)
+  @act(:set_evacuating(false))
+}
+
 test "a dense crowd is counted exactly while one beam after another fails" (
   people: List<Person>,
   failures: List<(Beam, u8)>,
+  is_evacuating: Bool,
 ) {
-  var trial = Trial { is_evacuating: true }
+  var trial = Trial {}
+  trial.open_up(is_evacuating)
   for person in people { trial.act(:walk(person)) }
   for (beam, ticks) in failures {
     trial.act(:repair)
+    if not is_evacuating { trial.act(:break_part(:motor)) }
     trial.play(:break_part(:beam(beam)), ticks)
   }
 
@@ -194,9 +206,10 @@ test "a gate with two unreliable beams counts exactly who went through" (
   var trial = Trial { witness: none }
   (first, second) = (Fault.beam(beam), Fault.beam(other else ((beam + 1) % 20)))
   trial.act(:set_mode(:both))
-  for (leader, gap, follower, is_evacuating, head_start, is_out_early, ticks) in groups {
+  for (leader, gap, follower, is_held_open, head_start, is_out_early, ticks) in groups {
     trial.act(:repair)
-    trial.act(:set_evacuating(is_evacuating))
+    trial.act(:set_evacuating(false))
+    if is_held_open { trial.open_up(is_evacuating: leader.from is :inside) }
     trial.act(:grant)
     if is_out_early.0 { trial.act(:break_part(first)) }
     if is_out_early.1 { trial.act(:break_part(second)) }
@@ -270,7 +283,8 @@ test "nobody is counted twice if an end beam is repaired just as they leave" {
 
   (beam, mode) = (each(0, 19), each(Mode.entry, :both))
   for ticks in 0..=60 {
-    var trial = Trial { is_evacuating: true }
+    var trial = Trial {}
+    trial.open_up(is_evacuating: person.from is :inside)
     trial.act(:set_mode(mode))
     trial.act(:break_part(:beam(beam)))
     trial.play(:walk(person), 20)

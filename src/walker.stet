@@ -50,10 +50,8 @@ pub data View {
   is_in_service: Bool,
 }
 
-// Without this, each person in the queue outside would block the way out until they gave up.
-pub fn Script.is_put_off(self, view: View) -> Bool {
-  view.is_evacuating and @from is :outside and @tailgate_gap is none
-}
+// A lane is single file, so in an evacuation anyone from outside is in the way.
+pub fn Script.is_put_off(self, view: View) -> Bool { view.is_evacuating and @from is :outside }
 
 // `front` is the point that's furthest into the lane, even while they're backing out.
 pub type Walker {
@@ -148,7 +146,10 @@ pub fn Walker.step(edit self, view: View, room: Int?) {
     @script == old @script
   }
 
-  if @script.is_put_off(view) and not @has_reached_panels() { @heading = :backing_out }
+  if @script.is_put_off(view) {
+    @script.stop = none
+    if not @has_reached_panels() { @heading = :backing_out }
+  }
 
   if @is_at_scripted_stop() {
     @stopped_ticks += 1

@@ -114,6 +114,10 @@ pub fn Witness.tick(
 fn Witness.follow(edit self, walkers: [Walker], is_evacuating: Bool) {
   var matched = 0
   for index in 0..@visits.size {
+    if is_evacuating and @visits[index].script.from is :outside {
+      @visits[index].script.stop = none
+    }
+
     visit = @visits[index]
     if walkers.get(matched) is some(walker) and visit.has_become(walker) {
       // Only a tailgater steps between the panels without permission.
