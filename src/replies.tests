@@ -690,6 +690,49 @@ test "those at lanes count toward the 100,000, and those who have entered or gon
   expect venue.send("STEP 5000; ARRIVE 100000") == "OK"
 }
 
+// ## Spare grants
+
+test "companions don't get in on the grants of those who turned back long before" {
+  var venue = Venue(1)
+  expect venue.shows(
+    "ARRIVE 20 turn=120; ARRIVE 500; ARRIVE 20 pair; STEP 3600000; TOTALS",
+    "inside=540 admitted=520 tailgaters=20 granted=540 unused=20",
+  )
+}
+
+test "a spare lapses just before the next scan's grant" {
+  var venue = Venue(1)
+  _ = venue.send("ARRIVE 1 turn=120; STEP 4000")
+  expect venue.play("ARRIVE 1 pair; STEP 20000")
+    == "unused grant=1, granted grant=2, admitted grant=2 inside=1, tailgater inside=2, closed"
+  expect venue.times_of("unused") == "time=5020 lane=1"
+  expect venue.times_of("granted") == "time=1020 lane=1, time=5020 lane=1"
+  expect venue.times_of(each("admitted", "tailgater")) == "time=7800 lane=1"
+}
+
+test "someone who comes before the next scan gets in on a spare" {
+  var venue = Venue(1)
+  _ = venue.send("ARRIVE 1 turn=120; STEP 4000")
+  expect venue.play("WALK 1 in; STEP 20000") == "admitted grant=1 inside=1, closed"
+  expect venue.times_of("admitted") == "time=6380 lane=1"
+}
+
+test "one who scans again after an evacuation doesn't leave a grant for a companion" {
+  var venue = Venue(1)
+  _ = venue.send("ARRIVE 200; ARRIVE 1 pair; STEP 1200; EVACUATE; STEP 1000; ALLCLEAR; STEP 600000")
+  expect venue.times_of("unused") == "time=3220 lane=1"
+  expect venue.ledger.journal.page_from(1).text.contains(" unused grant=1\n")
+  expect venue.shows("TOTALS", "inside=202 admitted=201 tailgaters=1 granted=202 unused=1")
+}
+
+test "once a spare has lapsed by itself, a scan leaves a caller's grant alone" {
+  var venue = Venue(1)
+  expect venue.shows(
+    "ARRIVE 1 turn=120; STEP 20000; GRANT 1; ARRIVE 1 pair; STEP 20000; TOTALS",
+    "inside=2 admitted=2 tailgaters=0 granted=3 unused=1",
+  )
+}
+
 // ## Capacity
 
 const no_capacity = "OK capacity=none places=none"
