@@ -264,3 +264,70 @@ test "they're still what the list gives when there are too few places" (rounds: 
     model.wait(300)
   }
 }
+
+// ## What must never happen, whatever the rules say
+
+fn Model.step(edit self, ticks: Int) {
+  for _ in 0..ticks { @venue.tick() }
+}
+
+type BusyRounds = List<(Arrival, u8, LaneNumber, Action, u8)> where it.size <= 8
+
+// A companion, or a caller's GRANT or WALK, would break the tie between a grant and its holder.
+test "after a scan, a lane that only serves lone ticket holders has no grant to spare" (
+  rounds: BusyRounds,
+) {
+  var model = Model {}
+  for (arrival, head_start, lane, action, ticks) in rounds {
+    model.send(Arrival { ..arrival, person: Person { ..arrival.person, is_pair: false } }.line())
+    model.expect_no_leftovers(head_start)
+    if action is not :grant | :walk(_) { model.send(action.line(lane)) }
+    model.expect_no_leftovers(ticks)
+    model.reopen(lane)
+  }
+
+  model.send("ARRIVE 4")
+  model.expect_no_leftovers(1000)
+}
+
+fn Model.expect_no_leftovers(edit self, ticks: Int) {
+  for _ in 0..ticks {
+    issued = List.filled_by(lane_count, index => @issued(index + 1))
+    @venue.tick()
+    for number in 1..=lane_count {
+      lane = @venue.lane(number)
+      if @issued(number) > issued[number - 1] {
+        expect lane.gate.grants.pending() <= lane.crowd.size()
+      }
+    }
+  }
+}
+
+fn Model.issued(self, number: Int) -> Int {
+  @venue.lane(number).gate.grants.issued catch _ { panic("a lane") }
+}
+
+// Everyone has a grant of their own, so one who is turned away at the panels has been robbed of it.
+test "a scan takes no grant from someone who needs it" (rounds: List<(Arrival, u8, Person, u8)>) {
+  var model = Model {}, entrants = 0, grants = 0
+  model.send("MODE 1 both")
+  model.send("MODE 2 closed")
+  for (arrival, head_start, person, ticks) in rounds.first_items(4) {
+    holder = Person { ..arrival.person, is_pair: false, stop: none }
+    model.send(Arrival { ..arrival, person: holder }.line())
+    if arrival.is_valid() { grants += arrival.size }
+    if arrival.is_valid() and holder.turn_at is none { entrants += arrival.size }
+    model.step(head_start)
+
+    people = if person.from is :inside { 0 } else if person.is_pair { 2 } else { 1 }
+    for _ in 0..people { model.send("GRANT 1") }
+    model.send(Action.walk(Person { ..person, stop: none }).line(1))
+    grants += people
+    if person.turn_at is none { entrants += people }
+    model.step(ticks)
+  }
+
+  model.step(10_000)
+  totals = model.venue.ledger.totals
+  expect (totals.admitted, totals.tailgaters, totals.granted) == (entrants, 0, grants)
+}
