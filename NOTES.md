@@ -2,11 +2,13 @@
 
 ## Open questions
 These are the answers that the program gives until the owner says otherwise.
+- **Does a pair need two grants, when spares are counted?** Yes, until it has reached the panels, even if it's a ticket holder and a companion. It would take two there, so lapsing one would leave the next holder without.
+- **Is a spare gone when it lapses while a caller's later grant is pending?** Yes. The limit on spares would let the caller's grant become one in its place, but it doesn't, and the next scan leaves it alone.
 - **Who gets the last place, if several are scanning for it?** Whoever finishes first, and in a tie the lowest lane, even if another arrived earlier. A scan reserves no place, so the others go back to the line.
 - **May the number inside pass the capacity?** Yes. A capacity only stops grants, so a tailgater, or a ticket holder's companion, can still follow the last person in. `CAPACITY 1` and `ARRIVE 1 pair` end with two inside.
 
 ## Rules that must always hold
-1. One grant admits one counted passage. No grant is used twice, and one that nobody uses is reported.
+1. One grant admits one counted passage. No grant is used twice, and each is reported just once, as admitted or as unused.
 2. Someone who backs out isn't counted, and doesn't use up the grant.
 3. The panels never close while a beam beside them is blocked.
 4. An evacuation order opens every lane, whatever its faults or mode, and keeps it open until the all-clear.
@@ -18,6 +20,7 @@ These are the answers that the program gives until the owner says otherwise.
 10. No grant is made while the venue is full.
 11. A capacity never changes who may leave.
 12. In an evacuation, nobody steps into a lane from outside, and nobody from outside stands in one for a `stop`.
+13. A scan never takes away a grant that someone at that lane still needs.
 
 ## Other rules
 - Leaving needs no grant. A lane that's set to `out` or `both` lets anyone out.
@@ -52,10 +55,16 @@ These are the answers that the program gives until the owner says otherwise.
 - A lane's reader is free if nobody is scanning there, nobody in the lane's queue has yet to step in, and the lane would accept a `GRANT`. Someone who has given way, and is back in the queue, has yet to step in.
 - At the end of each tick, after the lanes have moved, in this order:
   1. A scan is broken off if its lane would now refuse a `GRANT` or one more walker. That person goes back to their place in the line. So a fault that's repaired before the next tick breaks off nothing, and a full venue breaks off every scan, even of a bad ticket.
-  2. Scans whose time is up end, lowest lane first. A good ticket acts as `GRANT lane` and then `WALK lane in` would. A bad one is `rejected`, and its holder goes home. If a lower lane has just taken the last place, a good ticket's scan is broken off, and a bad one is still rejected. A scan whose time isn't up goes on, and is broken off in the next tick if the venue is still full.
+  2. Scans whose time is up end, lowest lane first. A good ticket lapses the lane's spares, and acts as `GRANT lane` and then `WALK lane in` would. A bad one is `rejected`, and its holder goes home. If a lower lane has just taken the last place, a good ticket's scan is broken off, and a bad one is still rejected. A scan whose time isn't up goes on, and is broken off in the next tick if the venue is still full.
   3. Those who are due arrive.
   4. People from the head of the line take the free readers, lowest lane first.
 - A ticket holder has entered once they and their case leave the lane by its inside end, or a steward leads them away on that side, even if they had turned. So `entered` can lag behind `admitted`.
 - One who backs out by their own `turn` goes home, even if an evacuation begins after they've turned. One who ends up outside for any other reason goes back to their place in the line in that tick, and must scan again. One who gives way stays at the lane, and doesn't.
 - A ticket holder never stops trying. One whose `stop` keeps them short of the first beam for 10 s, as in `ARRIVE 1 stop=1,11000`, lets each of their grants lapse. Left alone, they scan again for ever, and always count toward the 100,000.
 - `over=0` is refused, like any other time of 0.
+
+### Spare grants
+- A ticket holder who leaves a lane or its queue without entering leaves one spare there. It can be used, and can lapse, like any grant. A `GRANT` makes no spare and ends none, and someone sent by `WALK` leaves none.
+- A good scan is decided with the spares still pending, so they count toward the capacity and the lane's 1,000. If it succeeds, that many of the lane's oldest grants are reported as `unused`, just before its `granted`. A higher lane's scan can take their places in the same tick.
+- After every tick and every `WALK`, a lane has no more spares than pending grants beyond those that are needed. A spare that's lost in this way doesn't come back if the person who needed it backs out.
+- Each person who is coming in needs one grant, even a tailgater or one who is giving way. Once they're going on past the panels, they need only what they were given there. Someone who is backing out needs none, but a grant that was set aside for them can't lapse until they've left, so it waits for a later scan.

@@ -45,6 +45,8 @@ data Fan {
 type Model {
   venue: Venue = Venue(lane_count),
   lanes: List<Lane> = List.filled(lane_count, Lane {}),
+  spares: List<Int> = List.filled(lane_count, 0),
+  last_scanned: List<Int> = List.filled(lane_count, 0),  // the grant of each lane's last good scan
   fans: List<Fan> = [],
   now: Int = 0,
   is_evacuating: Bool = false,
@@ -75,6 +77,35 @@ fn Model.order(edit self, number: LaneNumber, action: Action) {
     :break_part(fault) => lane.gate.break_part(fault)
     :repair => lane.gate.repair()
     :set_evacuating(is_on) => @is_evacuating = is_on
+  }
+
+  @limit_spares(number - 1)
+}
+
+fn Model.limit_spares(edit self, index: Int) {
+  lane = @lanes[index]
+  var needed = 0
+  lane.crowd.queue.each(script => needed += people_coming_in(script))
+  for walker in lane.crowd.walkers {
+    if walker.heading is :onward and walker.front > 85 {
+      var beams = [false; 20]
+      walker.block_beams(edit beams)
+      needed += lane.gate.grants_held_at(beams)
+    } else if walker.heading is not :backing_out {
+      needed += people_coming_in(walker.script)
+    }
+  }
+
+  while @spares[index] > 0 and @spares[index] + needed > lane.gate.grants.pending() {
+    @spares[index] -= 1
+  }
+}
+
+fn people_coming_in(script: Script) -> Int {
+  if script.from is :outside {
+    1 + if script.is_pair { 1 } else { 0 }
+  } else {
+    0
   }
 }
 
@@ -107,12 +138,24 @@ fn Model.move_lane(edit self, index: Int) {
   })
 
   blocked = @lanes[index].crowd.blocked_beams()
-  for event in @lanes[index].gate.tick(blocked, @is_evacuating) { @note(index, event) }
+  events = @lanes[index].gate.tick(blocked, @is_evacuating)
   for id in 0..@fans.size {
     if @fans[id].stage != :walking(index) { continue }
     seen: Walker? = @lanes[index].crowd.walkers.first_where(walker => walker.script.holder == id)
     @fans[id].watch(seen, @is_evacuating)
+    if @fans[id].stage is :waiting | :gone { @spares[index] += 1 }
   }
+
+  for event in events {
+    @note(index, event)
+    if event is :unused(grant)
+        and @spares[index] > 0
+        and grant + @spares[index] > @last_scanned[index] {
+      @spares[index] -= 1
+    }
+  }
+
+  @limit_spares(index)
 }
 
 fn Fan.watch(edit self, seen: Walker?, is_evacuating: Bool) {
@@ -159,10 +202,17 @@ fn Model.run_readers(edit self) {
     if order.is_valid() and @is_full() {
       @fans[id].stage = :waiting
     } else if order.is_valid() {
+      while @spares[index] > 0 and @lanes[index].gate.grants.available() > 0 {
+        @note(index, @lanes[index].gate.lapse_oldest(1)[0])
+        @spares[index] -= 1
+      }
+
       grant = @lanes[index].gate.grant(@is_evacuating)
+      @last_scanned[index] = grant
       @note(index, :granted(grant))
       @lanes[index].crowd.add(Script { ..order.entrant().script(), holder: id }, 1)
       @fans[id].stage = :walking(index)
+      @limit_spares(index)
     } else {
       @note(index, :rejected)
       @fans[id].stage = :gone

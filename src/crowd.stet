@@ -10,9 +10,9 @@ const max_queue = 10_000
 pub type Headcount = Int where 1 <= it <= max_queue
 
 pub type Crowd {
-  pub readonly walkers: List<Walker> = [],  // in the lane, all from one end, earliest first
-  queue: Queue<Script> = Queue(),           // waiting at either end
-  has_queue_heard_alarm: Bool = false,      // saves searching it in every tick of an evacuation
+  pub readonly walkers: List<Walker> = [],      // in the lane, all from one end, earliest first
+  pub readonly queue: Queue<Script> = Queue(),  // waiting at either end
+  queued_entrants: Size = 0,                    // saves searching the queue in every tick
 }
 
 pub fn Crowd.new() -> Crowd { Crowd {} }
@@ -29,12 +29,29 @@ pub fn Crowd.has_room_for(self, count: Headcount) -> Bool { @size() + count <= m
 pub fn Crowd.add(edit self, script: Script, count: Headcount) {
   if not @has_room_for(count) { fail Refusal.queue_full }
   for _ in 0..count { @queue.push_back(script) }
-  @has_queue_heard_alarm = false
+  @queued_entrants += count * script.entrants()
+}
+
+// How many people are coming in, and have yet to get permission at the panels.
+pub fn Crowd.entrants_to_come(self) -> Int {
+  @queued_entrants + @walkers.sum(walker => walker.entrants_to_come())
 }
 
 pub fn Crowd.blocked_beams(self) -> Beams {
   var blocked = [false; beam_count]
   for walker in @walkers { walker.block_beams(edit blocked) }
+  blocked
+}
+
+// The beams of those who have reached the panels, and are going on.
+pub fn Crowd.passing_beams(self) -> Beams {
+  var blocked = [false; beam_count]
+  for walker in @walkers {
+    if walker.heading is :onward and walker.has_reached_panels() {
+      walker.block_beams(edit blocked)
+    }
+  }
+
   blocked
 }
 
@@ -49,6 +66,7 @@ pub fn Crowd.tick(edit self, view: View) -> List<Outcome> {
   // The last one in is the first one back out, so they rejoin the queue in their old order.
   if @walkers.last() is some(last) and last.heading is :giving_way and last.has_left() {
     @queue.push_front(last.script)
+    @queued_entrants += last.script.entrants()
   }
 
   var outcomes = List<Outcome>()
@@ -61,11 +79,11 @@ pub fn Crowd.tick(edit self, view: View) -> List<Outcome> {
   }
 
   @walkers.retain(walker => not walker.has_left())
-  if view.is_evacuating and not @has_queue_heard_alarm { @thin_queue(view, edit outcomes) }
-  @has_queue_heard_alarm = view.is_evacuating
+  if view.is_evacuating and @queued_entrants > 0 { @thin_queue(view, edit outcomes) }
 
   if @queue.first() is some(script) and @may_step_in(script) {
     @walkers.push(Walker(script))
+    @queued_entrants -= script.entrants()
     @queue.pop_front()
   }
 
@@ -73,14 +91,12 @@ pub fn Crowd.tick(edit self, view: View) -> List<Outcome> {
 }
 
 fn Crowd.thin_queue(edit self, view: View, edit outcomes: List<Outcome>) {
-  // Looking is much cheaper than `retain`, which copies everyone that it keeps.
-  var is_anyone_put_off = false
-  @queue.each(script => if script.is_put_off(view) {
-    is_anyone_put_off = true
-    if script.holder is some(holder) { outcomes.push(Outcome { holder, fate: :back_in_line }) }
+  @queue.each(script => if script.is_put_off(view) and script.holder is some(holder) {
+    outcomes.push(Outcome { holder, fate: :back_in_line })
   })
 
-  if is_anyone_put_off { @queue.retain(script => not script.is_put_off(view)) }
+  @queue.retain(script => not script.is_put_off(view))
+  @queued_entrants = 0
 }
 
 // Returns how far a walker can go before they're too close to another, or none if the way is clear.

@@ -54,6 +54,34 @@ pub fn Gate.grant(edit self, is_evacuating: Bool) -> Size {
   @grants.issue()
 }
 
+// Lapses the oldest grants before their time.
+pub fn Gate.lapse_oldest(edit self, count: Size) -> List<Event> {
+  require count <= @grants.available()
+
+  claim result.size == count and @grants.lapsed == old @grants.lapsed + count
+  claim every i, event in result {
+    event is :unused(grant) and grant == old @grants.settled() + i + 1
+  }
+
+  claim settle_once(result, old @grants.settled(), @grants.settled())
+  claim admissions(result) == 0 and issues(result) == 0 and lapses(result) == count
+
+  events = @grants.lapse_oldest(count).map(grant => Event.unused(grant))
+  proof lapses_in_order(events, old @grants.settled())
+  events
+}
+
+// How many grants are set aside for whoever is blocking these beams.
+pub fn Gate.grants_held_at(self, blocked: Beams) -> Int {
+  @figures.sum(figure => {
+    if blocked[figure.shadow.first..figure.shadow.last + 1].has(true) {
+      figure.grants_held()
+    } else {
+      0
+    }
+  })
+}
+
 // The lamp at each end shows whether the next person from there may go through.
 pub fn Gate.is_green(self, from: Side, is_evacuating: Bool) -> Bool {
   match from {

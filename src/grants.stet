@@ -99,3 +99,16 @@ pub fn Grants.idle(edit self) -> List<Int> {
   @lapsed += count
   numbers
 }
+
+// Lapses the oldest grants before their time, and returns their numbers.
+pub fn Grants.lapse_oldest(edit self, count: Size) -> List<Int> {
+  require count <= @available()
+
+  claim result.size == count and @lapsed == old @lapsed + count
+  claim every i, number in result { number == old @spent + old @lapsed + i + 1 }
+
+  numbers = List.filled_by(count, i => @spent + @lapsed + i + 1)
+  @deadlines.remove_range(0, count)
+  @lapsed += count
+  numbers
+}

@@ -733,6 +733,91 @@ test "once a spare has lapsed by itself, a scan leaves a caller's grant alone" {
   )
 }
 
+// The grants that lapse at the next scan, and the one that it makes.
+fn Venue.next_scan(edit self) -> Text {
+  @play("ARRIVE 1 scan=20; STEP 40")
+    .split_text(", ")
+    .filter(event => event.contains(" grant="))
+    .join(", ")
+}
+
+test "a GRANT makes no spare and ends none, and the oldest grant is the one that goes" {
+  var venue = Venue(1)
+  _ = venue.send(
+    each("GRANT 1; ARRIVE 1 turn=120; STEP 4000", "ARRIVE 1 turn=120; STEP 4000; GRANT 1")
+  )
+  expect venue.next_scan() == "unused grant=1, granted grant=3"
+}
+
+test "when the older of a spare and a caller's grant lapses, the other stays what it was" {
+  var venue = Venue(1)
+  (lines, events) = each(
+    ("ARRIVE 1 turn=120; STEP 8000; GRANT 1; STEP 6000", "granted grant=3"),
+    ("GRANT 1; ARRIVE 1 turn=120; STEP 12800", "unused grant=2, granted grant=3"),
+  )
+  expect venue.shows("{lines}; TOTALS", "granted=2 unused=1")
+  expect venue.next_scan() == events
+}
+
+test "a spare is gone once someone needs it, even if they then back out" {
+  var venue = Venue(1)
+  _ = venue.send("ARRIVE 1 turn=120; STEP 4000")
+  _ = venue.send(each("WALK 1 in; GRANT 1; STEP 3000", "WALK 1 in turn=120; STEP 3000"))
+  expect venue.status("grants") == "1" and not venue.next_scan().contains("unused")
+}
+
+test "a pair needs two grants, and someone who is leaving needs none" {
+  var venue = Venue(1)
+  (walk, events) = each(("in pair", ""), ("in", "unused grant=1, "), ("out", "unused grant=1, "))
+  _ = venue.send("ARRIVE 1 turn=120; STEP 4000; GRANT 1; WALK 1 {walk}")
+  expect venue.next_scan() == "{events}granted grant=3"
+}
+
+test "a companion who is past the panels, or a case, doesn't keep a spare from lapsing" {
+  var venue = Venue(1)
+  _ = venue.send(
+    "ARRIVE 1 {each("pair", "pair bag=80 stop=200,3000")}; ARRIVE 1 turn=40; STEP 8000"
+  )
+  expect venue.shows("ARRIVE 1 pair; STEP 8000; TOTALS", "admitted=2 tailgaters=2 unused=1")
+}
+
+test "one who is taken out of the queue leaves a spare" {
+  var venue = Venue(1)
+  _ = venue.send("ARRIVE 1; STEP 1020; EVACUATE; STEP 20")
+  expect venue.play("ALLCLEAR; STEP 1020").ends_with("unused grant=1, granted grant=2")
+}
+
+test "a bad ticket ends no spare" {
+  var venue = Venue(1)
+  _ = venue.send("ARRIVE 1 turn=120; STEP 4000")
+  expect venue.play("ARRIVE 1 invalid; STEP 1020") == "rejected"
+  expect venue.next_scan() == "unused grant=1, granted grant=2"
+}
+
+test "a spare that's set aside for someone who is backing out lapses at a later scan" {
+  var venue = Venue(1)
+
+  // The walker takes the holder's grant. Both turn, and the holder is out first.
+  _ = venue.send("ARRIVE 1 turn=20; STEP 1000; WALK 1 in pace=slow turn=100; STEP 2400")
+  expect venue.shows("CROWD", "gone=1")
+  expect venue.next_scan() == "granted grant=2"
+  expect venue.shows("STEP 6000; TOTALS", "admitted=1 unused=0")
+  expect venue.next_scan() == "unused grant=2, granted grant=3"
+}
+
+test "a scan needs a place, and room for a grant, before the spares lapse" {
+  var venue = Venue(1)
+  _ = venue.send("ARRIVE 1 turn=120; STEP 4000; ARRIVE 1; STEP 1000")
+  _ = venue.send(each("CAPACITY 1", "{"GRANT 1; ".repeat(998)}GRANT 1"))
+  expect venue.play("STEP 20") == "" and venue.shows("CROWD", "waiting=1")
+}
+
+test "a spare that lapses gives its place to a scan that ends in a higher lane" {
+  var venue = Venue(2)
+  _ = venue.send("ARRIVE 1 turn=120; STEP 4000; CAPACITY 2")
+  expect venue.play("ARRIVE 2; STEP 1020") == "unused grant=1, granted grant=2, granted grant=1"
+}
+
 // ## Capacity
 
 const no_capacity = "OK capacity=none places=none"

@@ -10,6 +10,7 @@ import ./gate { Gate, Mode }
 import ./ledger { Ledger }
 import ./panels { swing_ticks }
 import ./refusal { Refusal }
+import ./spares { Spares }
 import ./ticks { ms_per_tick }
 import ./totals { Capacity }
 import ./walker { Outcome, Script, View }
@@ -20,7 +21,7 @@ pub const event_added = tasks.Notify.new()
 
 pub shared port Shared = SharedState<Venue>
 
-pub data Lane { gate: Gate = Gate(), crowd: Crowd = Crowd() }
+pub data Lane { gate: Gate = Gate(), crowd: Crowd = Crowd(), spares: Spares = Spares() }
 
 spec fn Lane.is_obstructed(self) -> Bool {
   beams.any_beside_panels(@crowd.blocked_beams())
@@ -57,7 +58,40 @@ fn Lane.tick(edit self, is_evacuating: Bool) -> Report {
   })
 
   // The gate goes second, so that its panels never act on an old reading.
-  Report { events: @gate.tick(@crowd.blocked_beams(), is_evacuating), outcomes }
+  events = @gate.tick(@crowd.blocked_beams(), is_evacuating)
+
+  for outcome in outcomes {
+    if outcome.fate is not :entered { @spares.add() }
+  }
+
+  for event in events {
+    if event is :unused(grant) { @spares.note_lapse(grant) }
+  }
+
+  @limit_spares()
+  Report { events, outcomes }
+}
+
+// Those who have passed the panels need just the grants that they were given there.
+fn Lane.grants_needed(self) -> Int {
+  @crowd.entrants_to_come() + @gate.grants_held_at(@crowd.passing_beams())
+}
+
+fn Lane.limit_spares(edit self) {
+  if @spares.count > 0 { @spares.limit_to(@gate.grants.pending() - @grants_needed()) }
+}
+
+fn Lane.add_walkers(edit self, script: Script, count: Headcount) {
+  @crowd.add(script, count)
+  @limit_spares()
+}
+
+// For a good scan, just before its grant. One that's still set aside for someone who is backing out
+// has to wait for the next.
+fn Lane.lapse_spares(edit self) -> List<Event> {
+  count = min(@spares.count, @gate.grants.available())
+  @spares.note_scan(count, @gate.grants.issued + 1)
+  @gate.lapse_oldest(count)
 }
 
 // What a tick would make of a lane, and what it would report. Only claims use this.
@@ -217,7 +251,7 @@ pub fn Venue.send_walkers(edit self, number: Int, script: Script, count: Headcou
   claim succeeds == (@has_lane(number) and (old @lanes)[number - 1].crowd.size() + count <= 10_000)
 
   index = @index_of(number)
-  @lanes[index].crowd.add(script, count)
+  @lanes[index].add_walkers(script, count)
 }
 
 pub fn Venue.send_holders(edit self, party: Party) { @concourse.send(party, @now) }
@@ -535,6 +569,7 @@ fn Venue.finish_scan(edit self, index: Size, scan: Scan) {
 
   @concourse.finish_scan(index)
   if scan.ticket.is_valid {
+    @ledger.report_all(@now, index + 1, @lanes[index].lapse_spares())
     _ = @grant(index + 1) catch _ { panic("the lane takes a grant") }
     @send_walkers(index + 1, scan.script(), 1) catch _ { panic("the lane takes a walker") }
   } else {

@@ -41,6 +41,11 @@ pub data Stop { at: Place, ticks: Size }
 
 pub fn Script.following_gap(self) -> Gap { @tailgate_gap else min_gap }
 
+// How many people a script would bring in.
+pub fn Script.entrants(self) -> Size {
+  if @from is :inside { 0 } else if @is_pair { 2 } else { 1 }
+}
+
 // What a person can see of the gate.
 pub data View {
   panels: Panels,
@@ -110,6 +115,12 @@ fn Walker.bag(self) -> Body? {
 pub fn Walker.rear(self) -> Int { (@bag() else @person()).rear }
 
 pub fn Walker.has_reached_panels(self) -> Bool { @front > swing_start }
+
+// How many of them are on their way in to the panels, or will be once they've given way.
+pub fn Walker.entrants_to_come(self) -> Size {
+  is_approaching = @heading is :onward and not @has_reached_panels()
+  if is_approaching or @heading is :giving_way { @script.entrants() } else { 0 }
+}
 
 pub fn Walker.has_left(self) -> Bool {
   match @heading {
