@@ -669,6 +669,14 @@ test "one who gives up before they come to their turn scans again too" {
   expect venue.shows("CROWD", "entered=0 gone=1")
 }
 
+test "a wait includes the time that a holder spends stuck at a lane" {
+  var venue = Venue(1)
+  expect venue.send("MODE 1 both; ARRIVE 1; STEP 500; WALK 1 out count=10; STEP 60000; CROWD")
+    .ends_with("wait_mean=9620 wait_95=9620 wait_max=9620")
+  expect (venue.times_of("granted"), venue.times_of("admitted"))
+    == ("time=1020 lane=1", "time=13020 lane=1")
+}
+
 test "a ticket holder who gives way doesn't scan again" {
   var venue = Venue(1)
   expect venue.shows("ARRIVE 1 turn=200; ARRIVE 1; STEP 30000; TOTALS", "turned_back=2 granted=2")
