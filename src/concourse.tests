@@ -381,3 +381,36 @@ test "a scan takes no grant from someone who needs it" (rounds: List<(Arrival, u
   totals = model.venue.ledger.totals
   expect (totals.admitted, totals.tailgaters, totals.granted) == (entrants, 0, grants)
 }
+
+type FewPeople = List<(Person, u8)> where it.size <= 4
+
+// Once a holder has stepped in, only someone ahead of them can hold them up. Those who are
+// leaving are never ahead, so whatever delay there is has to show as a wait.
+test "a holder's wait is how much later they get in than they would have at an idle lane" (
+  leavers: FewPeople,
+  is_evacuated: Bool,
+) {
+  var idle = Model {}, busy = Model {}
+  idle.send("ARRIVE 1")
+  for line in ["MODE 1 both", "MODE 2 closed", "ARRIVE 1"] { busy.send(line) }
+  for (person, ticks) in leavers {
+    busy.send(Action.walk(Person { ..person, from: :inside }).line(1))
+    for _ in 0..ticks % 64 {
+      if busy.venue.concourse.entered.people == 0 { busy.venue.tick() }
+    }
+  }
+
+  if is_evacuated and busy.venue.ledger.totals.granted == 0 {
+    busy.send("EVACUATE")
+    busy.step(100)
+    busy.send("ALLCLEAR")
+  }
+
+  delay = busy.time_of_entry() - idle.time_of_entry()
+  expect busy.venue.concourse.entered.longest == delay
+}
+
+fn Model.time_of_entry(edit self) -> Int {
+  while @venue.concourse.entered.people == 0 { @venue.tick() }
+  @venue.time_ms()
+}
