@@ -110,7 +110,7 @@ A request is one line of up to 1,024 bytes. The reply is `OK …`, or `ERR reaso
 | `expected`, `waiting`, `at_lanes` | How many are yet to arrive, in the line, and at a reader or in a lane or its queue. |
 | `entered`, `gone` | How many are inside, with their cases, and how many went home. |
 | `longest_line` | The highest `waiting` at the end of any tick. |
-| `wait_mean`, `wait_95`, `wait_max` | The time from arrival to the start of the last scan, of those who have entered: the mean, rounded down, the smallest that at least 95% didn't exceed, and the longest. All are 0 until someone enters. |
+| `wait_mean`, `wait_95`, `wait_max` | The waits of those who have entered: the mean, rounded down, the smallest that at least 95% didn't exceed, and the longest. All are 0 until someone enters. A wait is the time from arrival to the start of the last scan, plus any from the tick after its grant to the tick in which they last stepped into the lane. |
 
 | Event | Meaning |
 |-|-|

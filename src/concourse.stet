@@ -19,6 +19,13 @@ pub data Scan { holder: Holder, ticket: Ticket, start: Size }
 // How they walk in, once their ticket has been accepted.
 pub fn Scan.script(self) -> Script { Script { ..@ticket.script, holder: @holder.number } }
 
+// How many ticks they waited in all, if this was their last scan: in the line, and then at the
+// lane. Nobody can step in before the tick after their grant.
+fn Scan.wait(self, stepped_in: Int) -> Int {
+  granted = @start + @ticket.scan_ticks
+  (@start - @holder.arrival) + (stepped_in - (granted + 1))
+}
+
 pub type Concourse {
   pub readonly sent: Size = 0,
   tickets: Table<Int, Ticket> = Table(),  // by their holders' numbers, while those are on their way
@@ -111,12 +118,13 @@ pub fn Concourse.finish_scan(edit self, reader: Size) {
 
 // ## Leaving a lane
 
-pub fn Concourse.record(edit self, outcome: Outcome) {
+pub fn Concourse.record(edit self, outcome: Outcome, now: Size) {
   index = @walking.find_where(scan => scan.holder.number == outcome.holder)
     else panic("they were in a lane or its queue")
   scan = @walking.swap_remove(index)
   match outcome.fate {
-    :entered => @entered.add((scan.start - scan.holder.arrival) * ms_per_tick)
+    :entered(ticks_in_lane) =>
+      @entered.add(scan.wait(stepped_in: now - ticks_in_lane) * ms_per_tick)
     :gone_home => @gone += 1
     :back_in_line => return @waiting.join(scan.holder)
   }

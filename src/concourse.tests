@@ -38,6 +38,8 @@ data Fan {
   stage: Stage = :expected,
   arrived_at: Int = 0,
   scanned_at: Int = 0,
+  granted_at: Int = 0,
+  stepped_in_at: Int = 0,
   last_seen: Walker? = none,
   has_turned: Bool = false,
 }
@@ -142,6 +144,11 @@ fn Model.move_lane(edit self, index: Int) {
   for id in 0..@fans.size {
     if @fans[id].stage != :walking(index) { continue }
     seen: Walker? = @lanes[index].crowd.walkers.first_where(walker => walker.script.holder == id)
+    if seen is not none and @fans[id].last_seen is none { @fans[id].stepped_in_at = @now }
+    if seen?.heading == :onward and @fans[id].last_seen?.heading == :giving_way {
+      @fans[id].stepped_in_at = @now
+    }
+
     @fans[id].watch(seen, @is_evacuating)
     if @fans[id].stage is :waiting | :gone { @spares[index] += 1 }
   }
@@ -211,7 +218,7 @@ fn Model.run_readers(edit self) {
       @last_scanned[index] = grant
       @note(index, :granted(grant))
       @lanes[index].crowd.add(Script { ..order.entrant().script(), holder: id }, 1)
-      @fans[id].stage = :walking(index)
+      (@fans[id].stage, @fans[id].granted_at) = (:walking(index), @now)
       @limit_spares(index)
     } else {
       @note(index, :rejected)
@@ -234,11 +241,15 @@ fn Model.run_readers(edit self) {
   }
 }
 
+fn Fan.wait(self) -> Int {
+  @scanned_at - @arrived_at + @stepped_in_at - (@granted_at + 20)
+}
+
 fn Model.count(self, stage: Stage) -> Int { @fans.count(fan => fan.stage == stage) }
 
 fn Model.crowd(self) -> Text {
   at_lanes = @fans.count(fan => fan.stage is :scanning(_) | :walking(_))
-  waits = @fans.filter(fan => fan.stage is :entered).map(fan => fan.scanned_at - fan.arrived_at)
+  waits = @fans.filter(fan => fan.stage is :entered).map(fan => fan.wait())
   limits = waits.filter(limit => 100 * waits.count(wait => wait <= limit) >= 95 * waits.size)
   mean = if waits.is_empty() { 0 } else { waits.sum() / waits.size }
   "OK expected={@count(:expected)} waiting={@count(:waiting)} at_lanes={at_lanes} "

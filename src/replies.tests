@@ -681,6 +681,9 @@ test "a ticket holder who gives way doesn't scan again" {
   var venue = Venue(1)
   expect venue.shows("ARRIVE 1 turn=200; ARRIVE 1; STEP 30000; TOTALS", "turned_back=2 granted=2")
   expect venue.shows("CROWD", "at_lanes=0 entered=1 gone=1")
+
+  // They waited 1020 ms for the reader, could have stepped in at 2060, and last did so at 5060.
+  expect venue.shows("CROWD", "wait_max=4020")
 }
 
 test "one whom a steward leads away on the inside has entered" {

@@ -61,7 +61,7 @@ fn Lane.tick(edit self, is_evacuating: Bool) -> Report {
   events = @gate.tick(@crowd.blocked_beams(), is_evacuating)
 
   for outcome in outcomes {
-    if outcome.fate is not :entered { @spares.add() }
+    if outcome.fate is not :entered(_) { @spares.add() }
   }
 
   for event in events {
@@ -418,7 +418,7 @@ fn Venue.move_lanes(edit self) {
 
     report = @lanes[index].tick(is_evacuating)
     @ledger.report_all(@now, index + 1, report.events)
-    for outcome in report.outcomes { @concourse.record(outcome) }
+    for outcome in report.outcomes { @concourse.record(outcome, @now) }
   }
 }
 

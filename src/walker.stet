@@ -64,6 +64,7 @@ pub type Walker {
   pub readonly front: Int = 0,
   pub readonly heading: Heading = :onward,
   has_turned: Bool = false,  // by their own script
+  ticks_in_lane: Size = 0,
   stopped_ticks: Size = 0,
   waited_ticks: Size = 0,
 }
@@ -76,7 +77,7 @@ pub type Heading =
 
 // How a ticket holder's time at a lane ended.
 pub data Outcome { holder: Size, fate: Fate }
-pub type Fate = entered | gone_home | back_in_line
+pub type Fate = entered(ticks_in_lane: Size) | gone_home | back_in_line
 
 // The part of the lane that a body takes up, from `rear` to just short of `front`.
 data Body { rear: Int, front: Int }
@@ -133,7 +134,7 @@ pub fn Walker.has_left(self) -> Bool {
 // For someone who came from outside, and has left the lane.
 pub fn Walker.fate(self) -> Fate {
   person = @person()
-  if person.rear + person.front >= lane_length { return :entered }
+  if person.rear + person.front >= lane_length { return :entered(@ticks_in_lane) }
   if @heading is :backing_out and @has_turned { :gone_home } else { :back_in_line }
 }
 
@@ -157,6 +158,7 @@ pub fn Walker.step(edit self, view: View, room: Int?) {
     @script == old @script
   }
 
+  @ticks_in_lane += 1
   if @script.is_put_off(view) {
     @script.stop = none
     if not @has_reached_panels() { @heading = :backing_out }
