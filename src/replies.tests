@@ -677,6 +677,22 @@ test "a wait includes the time that a holder spends stuck at a lane" {
     == ("time=1020 lane=1", "time=13020 lane=1")
 }
 
+test "one who dawdles until their grant lapses walks straight in after their next scan" {
+  var venue = Venue(1)
+  expect venue.shows("ARRIVE 1 stop=1,12000; STEP 40000; CROWD", "entered=1 wait_max=24700")
+  expect venue.times_of("unused") == "time=11020 lane=1"
+  expect venue.times_of("grant=2") == "time=25720 lane=1, time=28100 lane=1"
+  expect venue.times_of("admitted") == "time=28100 lane=1"
+}
+
+test "a few dawdlers don't keep the rest of the line out" {
+  var venue = Venue(4)
+  expect venue.shows(
+    "ARRIVE 8 stop=1,12000; ARRIVE 1000; STEP 3600000; CROWD",
+    "waiting=0 at_lanes=0 entered=1008",
+  )
+}
+
 test "a ticket holder who gives way doesn't scan again" {
   var venue = Venue(1)
   expect venue.shows("ARRIVE 1 turn=200; ARRIVE 1; STEP 30000; TOTALS", "turned_back=2 granted=2")
