@@ -425,3 +425,27 @@ fn Model.time_of_entry(edit self) -> Int {
   while @venue.concourse.entered.people == 0 { @venue.tick() }
   @venue.time_ms()
 }
+
+// With `dawdle`, they stop short of the first beam for that many seconds, so a grant can lapse.
+type Dawdle = Int where 1 <= it <= 15
+type Parties = List<(Arrival, Dawdle?)> where it.size <= 4
+
+test "however ticket holders behave, they all get in or go home in the end" (parties: Parties) {
+  var model = Model {}
+  for (arrival, dawdle) in parties {
+    if dawdle is some(seconds) {
+      prompt = Arrival { ..arrival, person: Person { ..arrival.person, stop: none } }
+      model.send("{prompt.line()} stop=1,{1000 * seconds}")
+    } else {
+      model.send(arrival.line())
+    }
+  }
+
+  // This is time for each to stop, give up at the panels and try again, one after another.
+  deadline = 60_000 * model.venue.concourse.sent
+  while model.venue.concourse.entered.people + model.venue.concourse.gone
+      < model.venue.concourse.sent {
+    expect model.venue.time_ms() < deadline
+    model.step(50)
+  }
+}
