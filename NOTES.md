@@ -60,7 +60,7 @@ These are the answers that the program gives until the owner says otherwise.
   4. People from the head of the line take the free readers, lowest lane first.
 - A ticket holder has entered once they and their case leave the lane by its inside end, or a steward leads them away on that side, even if they had turned. So `entered` can lag behind `admitted`.
 - One who backs out by their own `turn` goes home, even if an evacuation begins after they've turned. One who ends up outside for any other reason goes back to their place in the line in that tick, and must scan again. One who gives way stays at the lane, and doesn't.
-- A ticket holder never stops trying. One whose `stop` keeps them short of the first beam for 10 s, as in `ARRIVE 1 stop=1,11000`, lets each of their grants lapse. Left alone, they scan again for ever, and always count toward the 100,000.
+- A ticket holder never stops trying, but makes their `stop` only after their first good scan. If they have to scan again they walk without it, even if they never got to it. One who gives way hasn't scanned again, and so makes it each time that they step in.
 - `over=0` is refused, like any other time of 0.
 
 ### Spare grants

@@ -53,7 +53,7 @@ The line grows to 516, and the longest wait is nearly six minutes. Type the same
     > CROWD
     OK expected=0 waiting=0 at_lanes=0 entered=2000 gone=0 longest_line=1 wait_mean=0 wait_95=0 wait_max=760
 
-Ticket holders wait in one line, in order of arrival. Each lane has a reader outside its beams, and the head of the line takes the lowest that's free. A good ticket acts as `GRANT` and then `WALK lane in`. Those who have a bad ticket, or back out by their own `turn`, go home. Anyone else who doesn't get in goes back to their place in the line, and scans again. NOTES.md has the exact rules.
+Ticket holders wait in one line, in order of arrival. Each lane has a reader outside its beams, and the head of the line takes the lowest that's free. A good ticket acts as `GRANT` and then `WALK lane in`. Those who have a bad ticket, or back out by their own `turn`, go home. Anyone else who doesn't get in goes back to their place in the line, and scans again, after which they walk without their `stop`. NOTES.md has the exact rules.
 
 ## A full venue
 `CAPACITY` stops grants at a licensed number. The places left are the capacity, less the number inside and the pending grants of all lanes, and never fewer than 0. So one can come back when someone leaves or a grant lapses.

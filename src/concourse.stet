@@ -126,7 +126,12 @@ pub fn Concourse.record(edit self, outcome: Outcome, now: Size) {
     :entered(ticks_in_lane) =>
       @entered.add(scan.wait(stepped_in: now - ticks_in_lane) * ms_per_tick)
     :gone_home => @gone += 1
-    :back_in_line => return @waiting.join(scan.holder)
+    :back_in_line => {
+      // A stop that let one grant lapse would let them all, and hold up the line for ever.
+      script = Script { ..scan.ticket.script, stop: none }
+      @tickets.put(outcome.holder, Ticket { ..scan.ticket, script })
+      return @waiting.join(scan.holder)
+    }
   }
 
   @tickets.remove(outcome.holder)

@@ -38,6 +38,7 @@ data Fan {
   stage: Stage = :expected,
   arrived_at: Int = 0,
   scanned_at: Int = 0,
+  good_scans: Int = 0,
   granted_at: Int = 0,
   stepped_in_at: Int = 0,
   last_seen: Walker? = none,
@@ -217,7 +218,10 @@ fn Model.run_readers(edit self) {
       grant = @lanes[index].gate.grant(@is_evacuating)
       @last_scanned[index] = grant
       @note(index, :granted(grant))
-      @lanes[index].crowd.add(Script { ..order.entrant().script(), holder: id }, 1)
+      @fans[id].good_scans += 1
+      var script = Script { ..order.entrant().script(), holder: id }
+      if @fans[id].good_scans > 1 { script.stop = none }
+      @lanes[index].crowd.add(script, 1)
       (@fans[id].stage, @fans[id].granted_at) = (:walking(index), @now)
       @limit_spares(index)
     } else {

@@ -685,6 +685,13 @@ test "one who dawdles until their grant lapses walks straight in after their nex
   expect venue.times_of("admitted") == "time=28100 lane=1"
 }
 
+test "a holder keeps their stop if a scan is broken off, but not after a good one" {
+  var venue = Venue(1)
+  (ms, admitted) = each((1000, 9420), (1020, 4440))
+  _ = venue.send("ARRIVE 1 stop=100,5000; STEP {ms}; EVACUATE; STEP 20; ALLCLEAR; STEP 20000")
+  expect venue.times_of("admitted") == "time={admitted} lane=1"
+}
+
 test "a few dawdlers don't keep the rest of the line out" {
   var venue = Venue(4)
   expect venue.shows(
