@@ -29,8 +29,8 @@ These are the answers that the program gives until the owner says otherwise.
 - If more people leave than came in, the number inside stays at 0. Their exits are still reported.
 - The faults are a failed beam and a failed motor. Callers cause them, and the gate knows of them at once.
 - A gate counts people past two failed beams, and luggage past one, since a case can hide behind two in a row and be reported twice or not at all. If a third beam fails while someone is in the lane, even after a repair of the others, rules 2, 5 and 6 hold only for what the gate saw. With beams 16 to 19 out, someone who backs out from the far end does lose their grant.
-- A server that's full of connections takes an evacuation only on one that's already open. A new caller gets `ERR busy`, whatever it came to say.
-- A `STEP` may not finish if its caller goes away. If that caller is watching, the step waits while it doesn't read its events, and stops where it is if it hangs up.
+- A server that's full of connections takes an evacuation only on one that's already open and has sent a command. A new caller gets `ERR busy`, whatever it came to say.
+- A `STEP` may not finish if its caller goes away. If that caller is watching, the step waits while it doesn't read its events, and stops where it is if it hangs up or is cut off, as it can be after a minute of that.
 - Nothing survives a restart or needs a sign-in. The server starts empty each time, and listens only on the loopback address.
 - Permission is decided as someone reaches the panels. A later grant, change of mode, fault or evacuation doesn't alter it.
 - A failed beam is read as the next one toward the panels. So if the first beam beside them has failed, permission is decided 10 cm later, and someone who is leaving and is caught there by the all-clear is reported as going the wrong way. A failed beam beside the panels is only read as another that's beside them, or as clear if all four have failed.

@@ -53,7 +53,7 @@ The line grows to 516, and the longest wait is nearly six minutes. Type the same
     > CROWD
     OK expected=0 waiting=0 at_lanes=0 entered=2000 gone=0 longest_line=1 wait_mean=0 wait_95=0 wait_max=760
 
-Ticket holders wait in one line, in order of arrival. Each lane has a reader outside its beams, and the head of the line takes the lowest that's free. A good ticket acts as `GRANT` and then `WALK lane in`. Those who have a bad ticket, or back out by their own `turn`, go home. Anyone else who doesn't get in goes back to their place in the line, and scans again, after which they walk without their `stop`. NOTES.md has the exact rules.
+Ticket holders wait in one line, in order of arrival. Each lane has a reader outside its beams, and the head of the line takes the lowest that's free. A good ticket lapses any [spare grants](#limits-to-plan-for) at its lane, and acts as `GRANT` and then `WALK lane in`. Those who have a bad ticket, or back out by their own `turn`, go home. Anyone else who doesn't get in goes back to their place in the line, and scans again, after which they walk without their `stop`. NOTES.md has the exact rules.
 
 ## A full venue
 `CAPACITY` stops grants at a licensed number. The places left are the capacity, less the number inside and the pending grants of all lanes, and never fewer than 0. So one can come back when someone leaves or a grant lapses.
@@ -73,13 +73,13 @@ A request is one line of up to 1,024 bytes. The reply is `OK …`, or `ERR reaso
 
 | Command | What it does |
 |-|-|
-| `GRANT lane` | Grants one entry. Each lane numbers its own grants, and holds up to 1,000. One lapses once the lane has stood empty for a total of 10 s. |
+| `GRANT lane` | Grants one entry. Each lane numbers its own grants, and holds up to 1,000. One lapses once the lane has stood empty for a total of 10 s, or sooner if a scan takes it in place of a spare. |
 | `MODE lane in\|out\|both\|closed` | Sets the lane's direction, which is `in` at first. Entry needs a grant, and exit doesn't. |
 | `WALK lane in\|out [options]` | Adds to the lane's queue, which holds 10,000. People go in the order they were scripted. They wait at the panels to be let through, and give up after 10 s. |
 | `ARRIVE N [options]` | Sends 1 to 100,000 ticket holders, even in an evacuation. No more than 100,000 may be expected, waiting or at lanes at once. |
 | `FAULT lane motor\|beam0…beam19` | Breaks a part, which takes the lane out of service. |
 | `REPAIR lane` | Mends all of its faults. |
-| `EVACUATE`, `ALLCLEAR` | Opens every lane for exit, and returns them to their modes. |
+| `EVACUATE`, `ALLCLEAR` | Opens every lane for exit, and returns them to their modes. Meanwhile, those who were coming in go back, unless they've reached the panels, and make no `stop`. |
 | `CAPACITY N\|none` | Sets the venue's capacity, from 0 to 1,000,000, or lifts it, even in an evacuation. There's none at first. |
 | `CAPACITY` | Answers `OK capacity=N places=N`, or `OK capacity=none places=none`. |
 | `STATUS lane` | Shows the lane. Its panels are `closed`, `opening`, `open`, `closing` or `ajar`, and `#` is a beam that someone is blocking. |
@@ -123,6 +123,11 @@ A request is one line of up to 1,024 bytes. The reply is `OK …`, or `ERR reaso
 | `opened`, `closed`, `reversed` | The panels finished a swing, or stopped closing to open again. |
 | `mode to=M`, `fault part=P`, `repaired`, `evacuation`, `all_clear`, `capacity to=N\|none` | A caller gave that order. The last three have `lane=all`. |
 
+## Limits to plan for
+- **Send a command on the connection that you keep for an evacuation.** A server that's full of connections answers a new caller with `ERR busy`, and can do the same to an open connection that has never sent anything. It keeps one that has sent a command, such as `TOTALS`. Repeat that within every hour, since an hour of silence closes any connection that isn't watching.
+- **A watcher has to keep reading.** One that reads nothing for a minute while events are waiting can be cut off. If it had sent a `STEP`, that then stops where it is. `TOTALS` shows the time that it reached.
+- **Someone can still get in on a spare grant.** A ticket holder who leaves a lane without entering leaves a spare there, which lapses at that lane's next good scan, if it hasn't already. Whoever comes before that scan can use it, even a tailgater or a companion, and is reported as `admitted`.
+
 ## What's proved
 These rules hold for any readings of the beams, any faults and any orders. They share three gaps, which are only tested:
 - that a caller's line is read rightly, and reaches the venue as that order
@@ -156,5 +161,5 @@ The proofs are about calls that return. Nothing proves that the server never pan
 - **Ticket holders.** When they arrive, the order of the line, what becomes of them and how long they wait. Generated arrivals, orders and capacities are played beside a plain list of people (src/concourse.tests), and the events and `CROWD` have to match it in every tick.
 - **What callers are told.** With a witness in each of three lanes, the replies to generated orders, the events, `STATUS`, `TOTALS` and `CAPACITY` have to match word for word.
 - **The protocol.** The server is given generated lines, damaged ones and raw bytes, beside a copy of the venue that gets only the accepted ones. The two share a parser, so which lines are refused rests on examples.
-- **By examples:** how scripted people walk and wait, callers and watchers who act at once, a server that's full of connections, 100,000 grants lapsing at once, and keeping up with the real clock.
+- **By examples:** how scripted people walk and wait, callers and watchers who act at once, a server that's full of connections, a watcher that stops reading, 100,000 grants lapsing at once, and keeping up with the real clock.
 - **At full size.** A script fills and evacuates a stadium of 100,000 through the built server, and orders an evacuation in the middle of an hour's `STEP`. It also admits 100,000 ticket holders who are spread out, and 100,000 who come at once, and stops as many again at a capacity of 99,950.

@@ -81,6 +81,20 @@ test "a full server turns a new caller away, and still takes an evacuation from 
   })
 }
 
+test "a full server drops a connection that has never sent anything, and keeps one that has" {
+  scenarios.run(serve_two_callers, settings: ["--port", "8090", "--clock", "manual"], () => {
+    expect send("used", "TOTALS\n").starts_with("OK ")
+    expect send("silent", "") == ""
+    wait(10s)
+    expect send("late", "TOTALS\n").starts_with("OK ")
+
+    reply = write_bytes("silent", "", 1s)
+    expect reply.bytes() == "ERR busy the server has too many connections\n" and reply.is_closed()
+    expect send("later", "TOTALS\n").starts_with("ERR busy ")
+    expect send("used", "EVACUATE\n") == "OK\n"
+  })
+}
+
 test "a shutdown doesn't wait for an idle client" {
   with_server(() => {
     expect send("a", "MODE 1 both\n") == "OK\n"
@@ -317,6 +331,21 @@ test "a watcher that stops reading holds up nobody" {
     expect send("stalled", "WATCH\n") == "OK next=1\n"
     expect send("a", "MODE 1 in\n".repeat(4000)) == "OK\n".repeat(4000)
     expect send("a", "EVACUATE\nSTEP 400\nSTATUS 1\n").words().has("panels=open")
+  })
+}
+
+test "a watcher's STEP waits while it reads nothing, but stops for good after a minute of that" {
+  with_manual_clock(() => {
+    expect send("a", "MODE 1 out\nWALK 1 out count=3000 pace=run\n") == "OK\nOK\n"
+    _ = write_bytes("watcher", "WATCH\nSTEP 3600000\n", 0s)
+    (silence, is_cut_off) = each((50s, false), (70s, true))
+    wait(silence)
+    stalled_at = time_ms()
+    expect stalled_at < 3_600_000
+
+    reply = write_bytes("watcher", "", 10s)
+    expect reply.is_closed() == is_cut_off
+    expect time_ms() == if is_cut_off { stalled_at } else { 3_600_000 }
   })
 }
 
