@@ -4,8 +4,6 @@
 These are the answers that the program gives until the owner says otherwise.
 - **Does a pair need two grants, when spares are counted?** Yes, until it has reached the panels, even if it's a ticket holder and a companion. It would take two there, so lapsing one would leave the next holder without.
 - **Is a spare gone when it lapses while a caller's later grant is pending?** Yes. The limit on spares would let the caller's grant become one in its place, but it doesn't, and the next scan leaves it alone.
-- **Who gets the last place, if several are scanning for it?** Whoever finishes first, and in a tie the lowest lane, even if another arrived earlier. A scan reserves no place, so the others go back to the line.
-- **May the number inside pass the capacity?** Yes. A capacity only stops grants, so a tailgater, or a ticket holder's companion, can still follow the last person in. `CAPACITY 1` and `ARRIVE 1 pair` end with two inside.
 
 ## Rules that must always hold
 1. One grant admits one counted passage. No grant is used twice, and each is reported just once, as admitted or as unused.
@@ -49,6 +47,8 @@ These are the answers that the program gives until the owner says otherwise.
 - The places left are the capacity, less the number inside, less the pending grants of all lanes, and never fewer than 0. The venue is full when none are left, and never without a capacity.
 - `GRANT` answers `venue_full` only if it has no other reason to refuse.
 - Lowering the capacity sends nobody out, and takes back no grant.
+- If several are scanning for the last place, it goes to whoever finishes first, and in a tie to the lowest lane, even if another arrived earlier. A scan reserves no place, so the others go back to the line.
+- The number inside may pass the capacity. That only stops grants, so a tailgater, or a ticket holder's companion, can still follow the last person in. `CAPACITY 1` and `ARRIVE 1 pair` end with two inside.
 
 ### Ticket holders
 - They wait in one line for the whole venue, and never tire of it. It's in order of the tick in which they arrived, with ties going to the earlier `ARRIVE`, and then to the earlier person in it.

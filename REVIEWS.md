@@ -38,3 +38,6 @@ The first four follow from the rules in README.md and NOTES.md, and the last is 
 3. **A spare grant lasts as long as its lane is busy, and hides someone without a ticket.** `ARRIVE 500`, `ARRIVE 20 pair` and `STEP 3600000` give `tailgaters=20`. Send `ARRIVE 20 turn=120` first, and they give `tailgaters=0`: the companions get in some nine minutes later, on the grants left over by those who went home. A holder who has to scan again leaves a spare too, so one ticket can admit two people.
 4. **Someone who is coming in can block a lane's exit in an evacuation.** `ARRIVE 1 stop=100,600000`, `STEP 3000`, `EVACUATE`, `WALK 1 out count=100` and `STEP 540000` give `exited=0`, with the panels open. Tailgaters who are still queueing outside go first too. After `WALK 1 in tailgate count=1000` and `EVACUATE`, a `WALK 1 out` takes ten minutes.
 5. **A connection that's kept ready for an evacuation can be dropped when the server fills,** if it has never sent anything. With a limit of 200 open files, open one, wait 7 s, and add watchers until one is refused. The first connection then gets `ERR busy`, and its `EVACUATE` isn't carried out. NOTES.md leads one to rely on a connection "that's already open".
+
+## The owner's answer to both
+The second look's first four findings are mended. Its fifth, and the first review's sixth, are now limits in README.md. The owner accepts the others as they are.
