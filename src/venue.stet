@@ -32,6 +32,10 @@ spec fn Lane.has_room_for_grant(self) -> Bool {
   @gate.mode is :entry | :both and @gate.faults.is_empty() and @gate.grants.pending() < 1000
 }
 
+spec fn Lane.has_only_unneeded_spares(self) -> Bool {
+  @spares.count == 0 or @spares.count + @grants_needed() <= @gate.grants.pending()
+}
+
 // What a gate reported in a tick, and what became of the ticket holders who left its lane.
 data Report { events: List<Event>, outcomes: List<Outcome> }
 
@@ -44,6 +48,7 @@ fn Lane.tick(edit self, is_evacuating: Bool) -> Report {
     and identical(@gate, after)
     and result.events == events
 
+  claim @has_only_unneeded_spares()
   claim admissions(result.events) == @gate.grants.spent - old @gate.grants.spent
   claim lapses(result.events) == @gate.grants.lapsed - old @gate.grants.lapsed
   claim issues(result.events) == 0 and @gate.grants.issued == old @gate.grants.issued
@@ -89,6 +94,15 @@ fn Lane.add_walkers(edit self, script: Script, count: Headcount) {
 // For a good scan, just before its grant. One that's still set aside for someone who is backing out
 // has to wait for the next.
 fn Lane.lapse_spares(edit self) -> List<Event> {
+  // They all lapse, or every grant does that isn't set aside. Only those are reported, oldest
+  // first.
+  claim @spares.count == 0 or @gate.grants.available() == 0
+  claim @spares.count == old @spares.count - result.size
+  claim @gate.grants.pending() == old @gate.grants.pending() - result.size
+  claim every i, event in result {
+    event is :unused(grant) and grant == old @gate.grants.settled() + i + 1
+  }
+
   count = min(@spares.count, @gate.grants.available())
   @spares.note_scan(count, @gate.grants.issued + 1)
   @gate.lapse_oldest(count)
@@ -142,8 +156,12 @@ pub type Venue {
   claim every method except [tick, move_lanes] {
     @ledger.totals.inside == old @ledger.totals.inside
       and @ledger.totals.admitted == old @ledger.totals.admitted
-      and @ledger.totals.unused == old @ledger.totals.unused
   }
+  claim every method except [tick, move_lanes, end_scans, end_scan, finish_scan] {
+    @ledger.totals.unused == old @ledger.totals.unused
+  }
+  // **Nobody needs a spare.**
+  claim every lane in @lanes { lane.has_only_unneeded_spares() }
   // **No grant is made while the venue is full.** After an order or a tick that made any, there's
   // still room for all who are inside or have a grant.
   claim every method {
@@ -449,21 +467,26 @@ spec fn Venue.shows_scan(
     // A good ticket only goes without if other lanes have taken the last places.
     if identical(lane, before) { return events == earlier and not @has_place() }
 
+    // It takes away only spares, so the new grant comes on top of all that were needed.
+    pending = before.gate.grants.pending()
     lane.gate.grants.issued == before.gate.grants.issued + 1
-      and events == earlier + [:granted(lane.gate.grants.issued)]
-      and before.with_entrant(scan.script()) is some(expected)
+      and lane.gate.grants.pending() > min(pending, before.grants_needed())
+      and before.with_entrant(scan.script()) is some((expected, lapsed))
+      and events == earlier + lapsed + [:granted(lane.gate.grants.issued)]
       and identical(lane, expected)
   } else {
     identical(lane, before) and events == earlier
   }
 }
 
-// What a GRANT and then a WALK would make of a lane. Only claims use this.
-fn Lane.with_entrant(self, script: Script) -> Lane? {
+// What a GRANT and then a WALK would make of a lane once its spares had lapsed, and the reports of
+// those. Only claims use this.
+fn Lane.with_entrant(self, script: Script) -> (Lane, List<Event>)? {
   var lane = copy self
+  lapsed = lane.lapse_spares()
   _ = lane.gate.grant(false) catch _ { return none }
-  lane.crowd.add(script, 1) catch _ { return none }
-  lane
+  lane.add_walkers(script, 1) catch _ { return none }
+  (lane, lapsed)
 }
 
 spec fn Venue.has_idle_reader(self, index: Int) -> Bool {
@@ -503,6 +526,12 @@ fn Venue.end_scans(edit self) {
       identical(@lanes[i], (old @lanes)[i]) and @concourse.readers[i] == (old @concourse).readers[i]
     }
 
+    invariant if @ledger.totals.granted == old @ledger.totals.granted {
+      @places_taken() == old @places_taken()
+    } else {
+      @ledger.totals.granted > old @ledger.totals.granted and not was_full and @is_within_capacity()
+    }
+
     invariant every i in 0..index {
       @shows_scan(
         i,
@@ -534,6 +563,13 @@ fn Venue.end_scan(edit self, index: Size, was_full: Bool) {
     was_full,
   )
 
+  // Spares lapse only for a grant, and that needs a place before they do.
+  claim if @ledger.totals.granted == old @ledger.totals.granted {
+    @places_taken() == old @places_taken()
+  } else {
+    @ledger.totals.granted == old @ledger.totals.granted + 1 and not was_full and old @has_place()
+  }
+
   // A scan that has finished can't finish again.
   claim if (old @concourse).readers[index] is some(scan) and @finishes(scan, (old @lanes)[index]) {
     @concourse.readers[index] is none
@@ -559,6 +595,24 @@ fn Venue.end_scan(edit self, index: Size, was_full: Bool) {
 }
 
 fn Venue.finish_scan(edit self, index: Size, scan: Scan) {
+  require index < @lanes.size
+
+  spec before = (old @lanes)[index]
+  spec earlier = (old @ledger).events_at(index + 1)
+  claim if scan.ticket.is_valid {
+    before.with_entrant(scan.script()) is some((expected, lapsed))
+      and identical(@lanes[index], expected)
+      and @ledger.events_at(index + 1)
+        == earlier + lapsed + [:granted(before.gate.grants.issued + 1)]
+  }
+
+  claim if scan.ticket.is_valid {
+    @lanes[index].gate.grants.issued == before.gate.grants.issued + 1
+      and @lanes[index].gate.grants.pending()
+        > min(before.gate.grants.pending(), before.grants_needed())
+  }
+
+  claim every i, lane in @lanes { i == index or identical(lane, (old @lanes)[i]) }
   claim every i, reader in @concourse.readers {
     i == index or reader == (old @concourse).readers[i]
   }
