@@ -92,19 +92,17 @@ pub fn Grants.idle(edit self) -> List<Int> {
   claim @lapsed == old @lapsed + result.size
   claim every i, number in result { number == old @spent + old @lapsed + i + 1 }
 
+  numbers = @lapse_oldest(@deadlines.count(deadline => deadline <= @idle_ticks + 1))
   @idle_ticks += 1
-  count = @deadlines.count(deadline => deadline <= @idle_ticks)
-  numbers = List.filled_by(count, i => @spent + @lapsed + i + 1)
-  @deadlines.remove_range(0, count)
-  @lapsed += count
   numbers
 }
 
-// Lapses the oldest grants before their time, and returns their numbers.
+// Lapses the oldest grants, whether or not their time is up, and returns their numbers.
 pub fn Grants.lapse_oldest(edit self, count: Size) -> List<Int> {
   require count <= @available()
 
   claim result.size == count and @lapsed == old @lapsed + count
+  claim @deadlines == (old @deadlines)[count..]
   claim every i, number in result { number == old @spent + old @lapsed + i + 1 }
 
   numbers = List.filled_by(count, i => @spent + @lapsed + i + 1)
