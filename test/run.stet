@@ -1,6 +1,6 @@
 // Runs the built server at its limits, over real sockets: 100 lanes, each with a full queue and all
 // the grants that it can hold, for the longest step. Then 100,000 ticket holders let themselves in,
-// without a capacity and with one.
+// without a capacity, with one, and with half of them turning back.
 import exec
 import net
 import settings
@@ -111,6 +111,22 @@ fn stop_at_capacity(port: net.Port) {
   expect_fields(ask(port, "CAPACITY"), "capacity=1000000 places=900000")
 }
 
+// Half of the holders turn back, and leave spares in lanes that never stand empty. Then a million
+// tailgaters are queueing outside when an evacuation begins.
+fn turn_back_and_evacuate(port: net.Port) {
+  _ = ask(port, "ARRIVE 50000 turn=40")
+  _ = ask(port, "ARRIVE 49900")
+  _ = ask(port, "ARRIVE 100 pair")
+  _ = ask(port, "STEP 3600000")
+  expect_fields(ask(port, "TOTALS"), "admitted=50000 tailgaters=100 granted=100000 unused=50000")
+
+  for lane in 1..=lane_count { _ = ask(port, "WALK {lane} in tailgate count=9999") }
+  _ = ask(port, "EVACUATE")
+  for lane in 1..=lane_count { _ = ask(port, "WALK {lane} out") }
+  _ = ask(port, "STEP 2380")
+  expect_fields(ask(port, "TOTALS"), "tailgaters=100 exited=100")
+}
+
 fn main() {
   with_server(port => {
     rehearse(port)
@@ -119,6 +135,7 @@ fn main() {
 
   with_server(admit_ticket_holders)
   with_server(stop_at_capacity)
+  with_server(turn_back_and_evacuate)
 }
 
 fn with_server<E>(use: fn(net.Port) fails E) {
