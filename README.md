@@ -136,14 +136,15 @@ These rules hold for any readings of the beams, any faults and any orders. They 
 
 Each rule says where else its proof stops.
 - **The panels.** They never move toward closed while a beam beside them is blocked or has failed. Only `REPAIR` clears a fault.
-- **Evacuation.** `EVACUATE` is always taken, and only `ALLCLEAR` ends it. From 400 ms after it, on the simulation's clock, every lane is fully open. That the clock keeps going is only tested.
-- **One grant, one passage.** Each admission spends one grant, and nothing else spends one. Each grant that's no longer pending has been reported just once, as admitted or as unused. None lapses while a working beam in its lane is blocked. The moment at which one lapses is only tested.
+- **Evacuation.** `EVACUATE` is always taken, and only `ALLCLEAR` ends it. From 400 ms after it, on the simulation's clock, every lane is fully open. Meanwhile, no step of someone from outside is spent on a `stop`, and they turn to back out unless they've reached the panels. That the clock keeps going, and that nobody steps in from outside, are only tested.
+- **One grant, one passage.** Each admission spends one grant, and nothing else spends one. Each grant that's no longer pending has been reported just once, as admitted or as unused. Apart from the spares that a scan ends, none lapses while a working beam in its lane is blocked. The moment at which one lapses is only tested.
 - **Backing out.** If a gate sees someone leave by the end at which they came in, it counts no passage and spends no grant. Once the lane is empty, no grant is still set aside for them.
 - **Tailgaters and luggage.** Each person or case that a gate sees leave is reported as what the gate took it for. No others are reported.
 - **Reports.** In each tick, a gate reads its own lane's beams as they are. All that it and the lane's ticket reader report becomes an event once, in order and under that lane. A tick makes no other events.
 - **Totals.** Each count in `TOTALS` is the number of such events so far, and `granted` is `admitted` plus `unused` plus all pending grants. The number inside changes only by a reported passage, and then by one, but never goes below 0.
 - **Ticket holders add up.** The first five counts of `CROWD` always add up to all who were sent, and `entered` and `gone` never fall. That each person really is where those counts say is only tested.
 - **One good scan, one grant.** A scan that lasts its full time finishes, unless its lane would refuse a `GRANT` or a `WALK`. A good ticket then makes exactly one grant, and a bad one is `rejected`. A tick makes no other grant. The rest is only tested: that a scan is of the right ticket, is timed from the right tick and isn't broken off without a reason, and that its holder then walks in.
+- **Spares.** After any order or tick, a lane has no more spares than pending grants beyond those that are needed. A good scan lapses them just before its grant, unless they're set aside for someone, and lapses no more grants than that. So it takes none that's needed. Counting who needs one, and that a holder who doesn't enter leaves a spare which lasts until then, are only tested.
 - **No idle readers.** After a tick, `waiting` is 0 unless every lane has someone scanning, has a queue or would refuse a `GRANT`. Who is taken from the line first, and by which lane, is only tested.
 - **No grant while full.** After any order or tick that makes a grant, the number inside plus all pending grants is within the capacity. Only `CAPACITY` changes that limit, and it moves nobody and takes back no grant. Which lane gets the last place, the `capacity` event and the reply to `CAPACITY` are only tested.
 - **Who may leave.** Permission to leave by a lane changes only by `MODE`, `FAULT`, `REPAIR`, `EVACUATE` or `ALLCLEAR`, and never by a capacity or as the venue fills. Which modes give that permission is only tested, and so is that the panels then open, outside an evacuation.
@@ -157,9 +158,9 @@ The proofs are about calls that return. Nothing proves that the server never pan
 
 ## What's only tested
 - **That a gate reads its beams rightly.** Generated crowds and orders are played beside a witness (src/witness.tests), a model that knows where everyone really is. In every tick, each report and the position of the panels have to be just what it says. With two failed beams in a lane, generated tests check the numbers of people who went in and out, but luggage may be miscounted. With more, so may people. The tests then only check that the panels hit nobody, a case by itself isn't taken for a person, each grant is reported once and the lane doesn't jam for good.
-- **Who leaves a queue in an evacuation.** Generated queues are compared with a plain list.
-- **Ticket holders.** When they arrive, the order of the line, what becomes of them and how long they wait. Generated arrivals, orders and capacities are played beside a plain list of people (src/concourse.tests), and the events and `CROWD` have to match it in every tick.
+- **The way out in an evacuation.** Generated queues are compared with a plain list. With generated crowds, nobody may step in from outside, and those in the lane have to be out of it within 11 s.
+- **Ticket holders.** When they arrive, the order of the line, what becomes of them and how long they wait. Generated arrivals, orders and capacities are played beside a plain list of people (src/concourse.tests), and the events and `CROWD` have to match it in every tick. Other generated tests check that the line always empties, that a wait accounts for all of the delay that an evacuation or people leaving cause, and that a scan leaves no grant over and takes none that someone needs.
 - **What callers are told.** With a witness in each of three lanes, the replies to generated orders, the events, `STATUS`, `TOTALS` and `CAPACITY` have to match word for word.
 - **The protocol.** The server is given generated lines, damaged ones and raw bytes, beside a copy of the venue that gets only the accepted ones. The two share a parser, so which lines are refused rests on examples.
 - **By examples:** how scripted people walk and wait, callers and watchers who act at once, a server that's full of connections, a watcher that stops reading, 100,000 grants lapsing at once, and keeping up with the real clock.
-- **At full size.** A script fills and evacuates a stadium of 100,000 through the built server, and orders an evacuation in the middle of an hour's `STEP`. It also admits 100,000 ticket holders who are spread out, and 100,000 who come at once, and stops as many again at a capacity of 99,950.
+- **At full size.** A script fills and evacuates a stadium of 100,000 through the built server, and orders an evacuation in the middle of an hour's `STEP`. It also admits 100,000 ticket holders who are spread out, and 100,000 who come at once, and stops as many again at a capacity of 99,950. In another run, 50,000 turn back ahead of 100 companions, and a million tailgaters are sent back by an evacuation.
