@@ -79,7 +79,8 @@ fn Lane.tick(edit self, is_evacuating: Bool) -> Report {
 
 // Those who have passed the panels need just the grants that they were given there.
 fn Lane.grants_needed(self) -> Int {
-  @crowd.entrants_to_come() + @gate.grants_held_at(@crowd.passing_beams())
+  held = if @gate.grants.held == 0 { 0 } else { @gate.grants_held_at(@crowd.passing_beams()) }
+  @crowd.entrants_to_come() + held
 }
 
 fn Lane.limit_spares(edit self) {
