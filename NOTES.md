@@ -3,7 +3,7 @@
 ## Open questions
 These are the answers that the program gives until the owner says otherwise.
 - **Does a pair need two grants, when spares are counted?** Yes, until it has reached the panels, even if it's a ticket holder and a companion. It would take two there, so lapsing one would leave the next holder without. The price is that if such a pair needs a spare and then backs out, that grant is no longer spare, and can admit a companion much later. At one lane, `ARRIVE 20 pair turn=120`, `ARRIVE 500` and `ARRIVE 20 pair` report 18 of the last 20.
-- **Is a spare gone when it lapses while a caller's later grant is pending?** Yes. The limit on spares would let the caller's grant become one in its place, but it doesn't, and the next scan leaves it alone.
+- **Is a spare gone when it lapses while a caller's later grant is pending?** Yes. The limit on spares would let the caller's grant become one in its place, but it doesn't, and the next scan leaves it alone. Spares are only counted, so a lapse is taken to be a spare's if it leaves fewer grants than spares, among those up to the last scan's.
 
 ## Rules that must always hold
 1. One grant admits one counted passage. No grant is used twice, and each is reported just once, as admitted or as unused.

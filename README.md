@@ -136,7 +136,7 @@ These rules hold for any readings of the beams, any faults and any orders. They 
 
 Each rule says where else its proof stops.
 - **The panels.** They never move toward closed while a beam beside them is blocked or has failed. Only `REPAIR` clears a fault.
-- **Evacuation.** `EVACUATE` is always taken, and only `ALLCLEAR` ends it. From 400 ms after it, on the simulation's clock, every lane is fully open. Meanwhile, no step of someone from outside is spent on a `stop`, and they turn to back out unless they've reached the panels. That the clock keeps going, and that nobody steps in from outside, are only tested.
+- **Evacuation.** `EVACUATE` is always taken, and only `ALLCLEAR` ends it. From 400 ms after it, on the simulation's clock, every lane is fully open. Someone from outside who hears the order doesn't stand for a `stop`, and turns to back out unless they've reached the panels. That everyone hears it, that nobody steps in from outside and that the clock keeps going are only tested.
 - **One grant, one passage.** Each admission spends one grant, and nothing else spends one. Each grant that's no longer pending has been reported just once, as admitted or as unused. Apart from the spares that a scan ends, none lapses while a working beam in its lane is blocked. The moment at which one lapses is only tested.
 - **Backing out.** If a gate sees someone leave by the end at which they came in, it counts no passage and spends no grant. Once the lane is empty, no grant is still set aside for them.
 - **Tailgaters and luggage.** Each person or case that a gate sees leave is reported as what the gate took it for. No others are reported.
