@@ -1,10 +1,5 @@
 # Notes
 
-## Open questions
-These are the answers that the program gives until the owner says otherwise.
-- **Does a pair need two grants, when spares are counted?** Yes, until it has reached the panels, even if it's a ticket holder and a companion. It would take two there, so lapsing one would leave the next holder without. The price is that if such a pair needs a spare and then backs out, that grant is no longer spare, and can admit a companion much later. At one lane, `ARRIVE 20 pair turn=120`, `ARRIVE 500` and `ARRIVE 20 pair` report 18 of the last 20.
-- **Is a spare gone when it lapses while a caller's later grant is pending?** Yes. The limit on spares would let the caller's grant become one in its place, but it doesn't, and the next scan leaves it alone. Spares are only counted, so a lapse is taken to be a spare's if it leaves fewer grants than spares, among those up to the last scan's.
-
 ## Rules that must always hold
 1. One grant admits one counted passage. No grant is used twice, and each is reported just once, as admitted or as unused.
 2. Someone who backs out isn't counted, and doesn't use up the grant.
@@ -68,3 +63,5 @@ These are the answers that the program gives until the owner says otherwise.
 - A good scan is decided with the spares still pending, so they count toward the capacity and the lane's 1,000. If it succeeds, that many of the lane's oldest grants are reported as `unused`, just before its `granted`. A higher lane's scan can take their places in the same tick.
 - After every tick and every `WALK`, a lane has no more spares than pending grants beyond those that are needed. A spare that's lost in this way doesn't come back if the person who needed it backs out.
 - Each person who is coming in needs one grant, even a tailgater or one who is giving way. Once they're going on past the panels, they need only what they were given there. Someone who is backing out needs none, but a grant that was set aside for them can't lapse until they've left, so it waits for a later scan.
+- A pair needs two grants until it has reached the panels, even if it's a ticket holder and a companion. So if a pair needs a spare and then backs out, that grant is no longer spare, and can admit a companion much later.
+- A spare that has lapsed is gone, and a caller's later grant doesn't become one in its place. Spares are only counted, so a lapse is taken to be a spare's if it leaves fewer grants than spares, among those up to the last scan's.
