@@ -438,6 +438,14 @@ test "an evacuation opens every lane until the all-clear, whatever its faults or
   expect venue.status("mode", 2) == "out"
 }
 
+test "panels with a failed motor stay open after the all-clear, until they're repaired" {
+  var venue = Venue(1)
+  _ = venue.send("FAULT 1 motor; EVACUATE; STEP 400; ALLCLEAR; STEP 5000")
+  expect venue.shows("STATUS 1", "panels=open faults=motor")
+  expect venue.play("REPAIR 1; STEP 400") == "repaired, closed"
+  expect venue.times_of("closed") == "time=5800 lane=1"
+}
+
 test "a queue outside doesn't hold up those who are being evacuated" {
   var venue = Venue(1)
   _ = venue.send("WALK 1 in count=500; STEP 2000")
@@ -677,6 +685,14 @@ test "a wait includes the time that a holder spends stuck at a lane" {
     == ("time=1020 lane=1", "time=13020 lane=1")
 }
 
+test "a wait includes the time spent behind the case of the one ahead" {
+  var venue = Venue(1)
+  expect venue.send("ARRIVE 3 bag; STEP 20000; CROWD")
+    .ends_with("wait_mean=1100 wait_95=2200 wait_max=2200")
+  expect venue.times_of("granted") == "time=1020 lane=1, time=2040 lane=1, time=3140 lane=1"
+  expect venue.times_of("admitted") == "time=3400 lane=1, time=4500 lane=1, time=5600 lane=1"
+}
+
 test "one who dawdles until their grant lapses walks straight in after their next scan" {
   var venue = Venue(1)
   expect venue.shows("ARRIVE 1 stop=1,12000; STEP 40000; CROWD", "entered=1 wait_max=24700")
@@ -807,6 +823,14 @@ test "a pair needs two grants, and someone who is leaving needs none" {
   expect venue.next_scan() == "{events}granted grant=3"
 }
 
+test "a spare that a pair needed before it backed out can admit a companion much later" {
+  var venue = Venue(1)
+  expect venue.shows(
+    "ARRIVE 20 pair turn=120; ARRIVE 500; ARRIVE 20 pair; STEP 3600000; TOTALS",
+    "inside=540 admitted=522 tailgaters=18 turned_back=40 granted=540 unused=18",
+  )
+}
+
 test "a companion who is past the panels, or a case, doesn't keep a spare from lapsing" {
   var venue = Venue(1)
   _ = venue.send(
@@ -819,6 +843,23 @@ test "one who is taken out of the queue leaves a spare" {
   var venue = Venue(1)
   _ = venue.send("ARRIVE 1; STEP 1020; EVACUATE; STEP 20")
   expect venue.play("ALLCLEAR; STEP 1020").ends_with("unused grant=1, granted grant=2")
+}
+
+test "someone sent by WALK leaves no spare" {
+  var venue = Venue(1)
+  _ = venue.send("GRANT 1; WALK 1 in turn=120; STEP 4000")
+  expect venue.play("ARRIVE 1 pair; STEP 20000")
+    == "granted grant=2, admitted grant=1 inside=1, admitted grant=2 inside=2, closed"
+  expect venue.times_of("admitted") == "time=7800 lane=1, time=7800 lane=1"
+  expect venue.shows("TOTALS", "tailgaters=0 granted=2 unused=0")
+}
+
+test "a scan leaves another lane's spare alone" {
+  var venue = Venue(2)
+  _ = venue.send("MODE 1 closed; ARRIVE 1 turn=120; STEP 4000; MODE 1 in; ARRIVE 1; STEP 20000")
+  expect venue.times_of("granted") == "time=1020 lane=2, time=5020 lane=1"
+  expect venue.times_of("grant=1").starts_with("time=1020 lane=2, time=5020 lane=1")
+  expect venue.times_of("unused") == "time=13340 lane=2"
 }
 
 test "a bad ticket ends no spare" {
@@ -844,6 +885,16 @@ test "a scan needs a place, and room for a grant, before the spares lapse" {
   _ = venue.send("ARRIVE 1 turn=120; STEP 4000; ARRIVE 1; STEP 1000")
   _ = venue.send(each("CAPACITY 1", "{"GRANT 1; ".repeat(998)}GRANT 1"))
   expect venue.play("STEP 20") == "" and venue.shows("CROWD", "waiting=1")
+}
+
+test "a spare holds the last place until its time is up" {
+  var venue = Venue(1)
+  _ = venue.send("CAPACITY 1; ARRIVE 1 turn=120; ARRIVE 1; STEP 30000")
+  expect venue.times_of("unused") == "time=13340 lane=1"
+  expect venue.times_of("granted") == "time=1020 lane=1, time=14340 lane=1"
+  expect venue.times_of("admitted") == "time=16720 lane=1"
+  expect venue.times_of("grant=2") == "time=14340 lane=1, time=16720 lane=1"
+  expect venue.shows("CROWD", "entered=1 gone=1 wait_max=13320")
 }
 
 test "a spare that lapses gives its place to a scan that ends in a higher lane" {
