@@ -3,9 +3,8 @@
 // works out what became of them by watching where they go, and not from what a lane says.
 import ./events { Event }
 import ./orders { Action, Person, capacity_line }
-import ./protocol
-import ./replies
-import ./venue { Lane, Venue }
+import ./test_venue { TestVenue }
+import ./venue { Lane }
 import ./walker { View, Walker }
 
 const lane_count = 2
@@ -46,7 +45,7 @@ data Fan {
 }
 
 type Model {
-  venue: Venue = Venue(lane_count),
+  venue: TestVenue = TestVenue(lane_count),
   lanes: List<Lane> = List.filled(lane_count, Lane {}),
   spares: List<Int> = List.filled(lane_count, 0),
   last_scanned: List<Int> = List.filled(lane_count, 0),  // the grant of each lane's last good scan
@@ -59,18 +58,13 @@ type Model {
   events: List<Text> = [],  // those of this tick
 }
 
-fn Model.send(edit self, line: Str) {
-  :command(command) = protocol.parse(line) else panic("that isn't an order")
-  _ = replies.run(edit @venue, command)
-}
-
 fn Model.arrive(edit self, order: Arrival) {
-  @send(order.line())
+  @venue.run(order.line())
   for k in 0..order.size { @fans.push(Fan { order, k, sent_at: @now }) }
 }
 
 fn Model.order(edit self, number: LaneNumber, action: Action) {
-  @send(action.line(number)) catch _ { expect action is :grant }
+  expect @venue.send(action.line(number)).starts_with("OK") or action is :grant
   if action is :grant and @is_full() { return }
   edit lane = @lanes[number - 1]
   match action {
@@ -119,7 +113,7 @@ fn Model.is_full(self) -> Bool { @capacity is some(limit) and @places_taken() >=
 // Sets a capacity that leaves this many places, or lifts it.
 fn Model.leave_places(edit self, places: Int?) {
   @capacity = places.map(count => max(@places_taken() + count, 0))
-  @send(capacity_line(@capacity))
+  @venue.run(capacity_line(@capacity))
 }
 
 fn Model.note(edit self, index: Int, event: Event) {
@@ -269,15 +263,15 @@ fn Model.wait(edit self, ticks: Int) {
     @run_readers()
     @longest_line = max(@longest_line, @count(:waiting))
 
-    start = @venue.ledger.journal.next_number()
-    @venue.tick()
-    page = @venue.ledger.journal.page_from(start)
-    expect page.text.lines().size == @events.size
-    for i, line in page.text.lines() {
+    start = @venue.state.ledger.journal.next_number()
+    @venue.run_ticks(1)
+    reported = @venue.events_from(start)
+    expect reported.lines().size == @events.size
+    for i, line in reported.lines() {
       expect line.cut_text(" inside=").0 == "EVENT {start + i} {@events[i]}"
     }
 
-    expect replies.answer(@venue, :crowd) == @crowd()
+    expect @venue.send("CROWD") == @crowd()
   }
 }
 
@@ -332,10 +326,6 @@ test "they're still what the list gives when there are too few places" (rounds: 
 
 // ## What must never happen, whatever the rules say
 
-fn Model.step(edit self, ticks: Int) {
-  for _ in 0..ticks { @venue.tick() }
-}
-
 type BusyRounds = List<(Arrival, u8, LaneNumber, Action, u8)> where it.size <= 8
 
 // A companion, or a caller's GRANT or WALK, would break the tie between a grant and its holder.
@@ -344,23 +334,25 @@ test "after a scan, a lane that only serves lone ticket holders has no grant to 
 ) {
   var model = Model {}
   for (arrival, head_start, lane, action, ticks) in rounds {
-    model.send(Arrival { ..arrival, person: Person { ..arrival.person, is_pair: false } }.line())
+    model.venue.run(
+      Arrival { ..arrival, person: Person { ..arrival.person, is_pair: false } }.line()
+    )
     model.expect_no_leftovers(head_start)
-    if action is not :grant | :walk(_) { model.send(action.line(lane)) }
+    if action is not :grant | :walk(_) { model.venue.run(action.line(lane)) }
     model.expect_no_leftovers(ticks)
     model.reopen(lane)
   }
 
-  model.send("ARRIVE 4")
+  model.venue.run("ARRIVE 4")
   model.expect_no_leftovers(1000)
 }
 
 fn Model.expect_no_leftovers(edit self, ticks: Int) {
   for _ in 0..ticks {
     issued = List.filled_by(lane_count, index => @issued(index + 1))
-    @venue.tick()
+    @venue.run_ticks(1)
     for number in 1..=lane_count {
-      lane = @venue.lane(number)
+      lane = @venue.state.lane(number)
       if @issued(number) > issued[number - 1] {
         expect lane.gate.grants.pending() <= lane.crowd.size()
       }
@@ -369,31 +361,31 @@ fn Model.expect_no_leftovers(edit self, ticks: Int) {
 }
 
 fn Model.issued(self, number: Int) -> Int {
-  @venue.lane(number).gate.grants.issued catch _ { panic("a lane") }
+  @venue.state.lane(number).gate.grants.issued catch _ { panic("a lane") }
 }
 
 // Everyone has a grant of their own, so one who is turned away at the panels has been robbed of it.
 test "a scan takes no grant from someone who needs it" (rounds: List<(Arrival, u8, Person, u8)>) {
   var model = Model {}, entrants = 0, grants = 0
-  model.send("MODE 1 both")
-  model.send("MODE 2 closed")
+  model.venue.run("MODE 1 both")
+  model.venue.run("MODE 2 closed")
   for (arrival, head_start, person, ticks) in rounds.first_items(4) {
     holder = Person { ..arrival.person, is_pair: false, stop: none }
-    model.send(Arrival { ..arrival, person: holder }.line())
+    model.venue.run(Arrival { ..arrival, person: holder }.line())
     if arrival.is_valid() { grants += arrival.size }
     if arrival.is_valid() and holder.turn_at is none { entrants += arrival.size }
-    model.step(head_start)
+    model.venue.run_ticks(head_start)
 
     people = if person.from is :inside { 0 } else if person.is_pair { 2 } else { 1 }
-    for _ in 0..people { model.send("GRANT 1") }
-    model.send(Action.walk(Person { ..person, stop: none }).line(1))
+    for _ in 0..people { model.venue.run("GRANT 1") }
+    model.venue.run(Action.walk(Person { ..person, stop: none }).line(1))
     grants += people
     if person.turn_at is none { entrants += people }
-    model.step(ticks)
+    model.venue.run_ticks(ticks)
   }
 
-  model.step(10_000)
-  totals = model.venue.ledger.totals
+  model.venue.run_ticks(10_000)
+  totals = model.venue.totals()
   expect (totals.admitted, totals.tailgaters, totals.granted) == (entrants, 0, grants)
 }
 
@@ -406,28 +398,28 @@ test "a holder's wait is how much later they get in than they would have at an i
   is_evacuated: Bool,
 ) {
   var idle = Model {}, busy = Model {}
-  idle.send("ARRIVE 1")
-  for line in ["MODE 1 both", "MODE 2 closed", "ARRIVE 1"] { busy.send(line) }
+  idle.venue.run("ARRIVE 1")
+  for line in ["MODE 1 both", "MODE 2 closed", "ARRIVE 1"] { busy.venue.run(line) }
   for (person, ticks) in leavers {
-    busy.send(Action.walk(Person { ..person, from: :inside }).line(1))
+    busy.venue.run(Action.walk(Person { ..person, from: :inside }).line(1))
     for _ in 0..ticks % 64 {
-      if busy.venue.concourse.entered.people == 0 { busy.venue.tick() }
+      if busy.venue.state.concourse.entered.people == 0 { busy.venue.run_ticks(1) }
     }
   }
 
-  if is_evacuated and busy.venue.ledger.totals.granted == 0 {
-    busy.send("EVACUATE")
-    busy.step(100)
-    busy.send("ALLCLEAR")
+  if is_evacuated and busy.venue.totals().granted == 0 {
+    busy.venue.run("EVACUATE")
+    busy.venue.run_ticks(100)
+    busy.venue.run("ALLCLEAR")
   }
 
   delay = busy.time_of_entry() - idle.time_of_entry()
-  expect busy.venue.concourse.entered.longest == delay
+  expect busy.venue.state.concourse.entered.longest == delay
 }
 
 fn Model.time_of_entry(edit self) -> Int {
-  while @venue.concourse.entered.people == 0 { @venue.tick() }
-  @venue.time_ms()
+  while @venue.state.concourse.entered.people == 0 { @venue.run_ticks(1) }
+  @venue.state.time_ms()
 }
 
 // With `dawdle`, they stop short of the first beam for that many seconds, so a grant can lapse.
@@ -439,17 +431,17 @@ test "however ticket holders behave, they all get in or go home in the end" (par
   for (arrival, dawdle) in parties {
     if dawdle is some(seconds) {
       prompt = Arrival { ..arrival, person: Person { ..arrival.person, stop: none } }
-      model.send("{prompt.line()} stop=1,{1000 * seconds}")
+      model.venue.run("{prompt.line()} stop=1,{1000 * seconds}")
     } else {
-      model.send(arrival.line())
+      model.venue.run(arrival.line())
     }
   }
 
   // This is time for each to stop, give up at the panels and try again, one after another.
-  deadline = 60_000 * model.venue.concourse.sent
-  while model.venue.concourse.entered.people + model.venue.concourse.gone
-      < model.venue.concourse.sent {
-    expect model.venue.time_ms() < deadline
-    model.step(50)
+  deadline = 60_000 * model.venue.state.concourse.sent
+  while model.venue.state.concourse.entered.people + model.venue.state.concourse.gone
+      < model.venue.state.concourse.sent {
+    expect model.venue.state.time_ms() < deadline
+    model.venue.run_ticks(50)
   }
 }

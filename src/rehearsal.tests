@@ -4,9 +4,8 @@ import ./events { Event }
 import ./orders { Action, Person, capacity_line, mode_word, part_word }
 import ./protocol
 import ./refusal { Refusal }
-import ./replies
+import ./test_venue { TestVenue }
 import ./totals { Capacity }
-import ./venue { Venue }
 import ./walker { Gap }
 import ./witness { Witness }
 
@@ -14,7 +13,7 @@ const lane_count = 3
 type LaneNumber = Int where 1 <= it <= lane_count
 
 type Rehearsal {
-  venue: Venue = Venue(lane_count),
+  venue: TestVenue = TestVenue(lane_count),
   witnesses: List<Witness> = List.filled(lane_count, Witness()),
   is_evacuating: Bool = false,
   capacity: Capacity? = none,
@@ -23,16 +22,6 @@ type Rehearsal {
   counts: Map<Text, Int> = Map(),  // of the events so far, by their first word
   due: List<Text> = [],            // the lines of the events that haven't been checked yet
   checked: Int = 0,
-}
-
-fn Rehearsal.send(edit self, line: Str) -> Text {
-  match protocol.parse(line) {
-    :query(query) => replies.answer(@venue, query)
-    :command(command) => replies.run(edit @venue, command)
-    :step(_) | :watch(_) => panic("that needs a connection")
-  } catch reason {
-    "ERR {reason.name}"
-  }
 }
 
 fn Rehearsal.order(edit self, lane: LaneNumber, action: Action) {
@@ -44,7 +33,7 @@ fn Rehearsal.order(edit self, lane: LaneNumber, action: Action) {
   var walkers = @walker_counts()
   if action is :walk(_) { walkers[lane - 1] += 1 }
   expected = @predict(lane, action) catch reason { "ERR {reason.name}" }
-  expect @send(action.line(lane)) == expected
+  expect @venue.send(action.line(lane)) == expected
   expect @walker_counts() == walkers
   @check()
 }
@@ -52,7 +41,7 @@ fn Rehearsal.order(edit self, lane: LaneNumber, action: Action) {
 fn Rehearsal.set_capacity(edit self, capacity: Capacity?) {
   @capacity = capacity
   @note(none, :capacity_set(capacity))
-  expect @send(capacity_line(capacity)) == "OK"
+  expect @venue.send(capacity_line(capacity)) == "OK"
   @check()
 }
 
@@ -61,7 +50,7 @@ fn Rehearsal.places(self) -> Int? {
 }
 
 fn Rehearsal.walker_counts(self) -> List<Int> {
-  List.filled_by(lane_count, index => @venue.lane(index + 1).crowd.size() catch _ {
+  List.filled_by(lane_count, index => @venue.state.lane(index + 1).crowd.size() catch _ {
     panic("a lane")
   })
 }
@@ -103,10 +92,10 @@ fn Rehearsal.predict(edit self, lane: LaneNumber, action: Action) -> Text fails 
 
 fn Rehearsal.wait(edit self, ticks: Int) {
   for _ in 0..ticks {
-    @venue.tick()
+    @venue.run_ticks(1)
     @time_ms += 20
     for index in 0..lane_count {
-      lane = @venue.lane(index + 1)
+      lane = @venue.state.lane(index + 1)
       events = @witnesses[index].tick(lane.crowd.walkers, lane.gate.panels.opening, @is_evacuating)
       for event in events { @note(index + 1, event) }
     }
@@ -145,7 +134,7 @@ fn wording(event: Event) -> Text {
 fn Rehearsal.count(self, word: Str) -> Int { @counts.get(word) else 0 }
 
 fn Rehearsal.check(edit self) {
-  expect @venue.ledger.journal.page_from(@checked + 1).text.lines().map(line => "{line}") == @due
+  expect @venue.events_from(@checked + 1).lines().map(line => "{line}") == @due
   @checked += @due.size
   @due.clear()
 
@@ -155,15 +144,15 @@ fn Rehearsal.check(edit self) {
     "granted={@count("granted")} unused={@count("unused")} luggage={@count("luggage")}",
     "evacuating={@is_evacuating} time={@time_ms}",
   ]
-  expect @send("TOTALS") == fields.join(" ")
-  expect @send("CAPACITY") == match (@capacity, @places()) {
+  expect @venue.send("TOTALS") == fields.join(" ")
+  expect @venue.send("CAPACITY") == match (@capacity, @places()) {
     (some(limit), some(places)) => "OK capacity={limit} places={places}"
     else => "OK capacity=none places=none"
   }
 
   var pending = 0
   for lane in 1..=lane_count {
-    status = @send("STATUS {lane}")
+    status = @venue.send("STATUS {lane}")
     expect status == @witnesses[lane - 1].status(@walker_counts()[lane - 1])
     grants = status.words().filter_map(word => word.strip_prefix("grants=")?.to_int())
     pending += grants[0]
