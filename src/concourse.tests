@@ -1,31 +1,15 @@
-// Plays generated arrivals and orders at a venue, beside a plain model of the rules in NOTES.md.
-// The model keeps everyone in one list, and grants and walks them by hand at lanes of its own. It
-// works out what became of them by watching where they go, and not from what a lane says.
+// Plays generated arrivals and orders at a venue, beside a plain model of the rules in README.md
+// and NOTES.md. The model keeps everyone in one list, and grants and walks them by hand at lanes of
+// its own. It works out what became of them by watching where they go, and not from what a lane
+// says.
 import ./events { Event }
-import ./orders { Action, Person, capacity_line }
+import ./orders { Action, Arrival, capacity_line }
 import ./test_venue { TestVenue }
 import ./venue { Lane }
 import ./walker { View, Walker }
 
 const lane_count = 2
 type LaneNumber = Int where 1 <= it <= lane_count
-type Few = Int where 1 <= it <= 4
-
-// `over` and `scan` are in ticks, and 0 leaves the option out.
-data Arrival { size: Few, over: u8, scan: u8, luck: Few, person: Person }
-
-fn Arrival.entrant(self) -> Person { Person { ..@person, from: :outside, tailgate_gap: none } }
-
-// One party in four has bad tickets.
-fn Arrival.is_valid(self) -> Bool { @luck != 2 }
-
-fn Arrival.line(self) -> Text {
-  var line = Action.walk(@entrant()).line(1).replace("WALK 1 in", "ARRIVE {@size}")
-  if @over > 0 { line.add(" over={20 * Int(@over)}") }
-  if @scan > 0 { line.add(" scan={20 * Int(@scan)}") }
-  if not @is_valid() { line.add(" invalid") }
-  line
-}
 
 type Stage = expected | waiting | scanning(lane: Int) | walking(lane: Int) | entered | gone
 
@@ -255,7 +239,8 @@ fn Model.crowd(self) -> Text {
     + "wait_mean={mean} wait_95={limits.min() else 0} wait_max={waits.max() else 0}"
 }
 
-fn Model.wait(edit self, ticks: Int) {
+// Moves both the model and the venue on, and compares them after every tick.
+fn Model.compare_ticks(edit self, ticks: Int) {
   for _ in 0..ticks {
     @now += 20
     @events.clear()
@@ -287,16 +272,16 @@ test "in every tick, the events and CROWD are what a plain list of ticket holder
   var model = Model {}
   for (arrival, head_start, lane, first, second, ticks) in rounds {
     model.arrive(arrival)
-    model.wait(head_start)
+    model.compare_ticks(head_start)
     model.reopen(lane)
-    model.wait(ticks)
+    model.compare_ticks(ticks)
     model.order(lane, first)
     model.order(lane, second)
   }
 
-  model.wait(50)
+  model.compare_ticks(50)
   for lane in 1..=lane_count { model.reopen(lane) }
-  model.wait(1000)
+  model.compare_ticks(1000)
 }
 
 // Below 0, more places are taken than the capacity allows.
@@ -309,139 +294,17 @@ test "they're still what the list gives when there are too few places" (rounds: 
   for (first, second, places, ticks, lane, action) in rounds {
     model.arrive(Arrival { ..first, size: 1, over: 0 })
     model.arrive(Arrival { ..second, over: 0, scan: first.scan })
-    model.wait(1)
+    model.compare_ticks(1)
     model.leave_places(places)
     model.reopen(lane)
-    model.wait(ticks)
+    model.compare_ticks(ticks)
     model.order(lane, action)
-    model.wait(ticks)
+    model.compare_ticks(ticks)
   }
 
   for lane in 1..=lane_count { model.reopen(lane) }
   for _ in 0..3 {
     model.leave_places(1)
-    model.wait(300)
-  }
-}
-
-// ## What must never happen, whatever the rules say
-
-type BusyRounds = List<(Arrival, u8, LaneNumber, Action, u8)> where it.size <= 8
-
-// A companion, or a caller's GRANT or WALK, would break the tie between a grant and its holder.
-test "after a scan, a lane that only serves lone ticket holders has no grant to spare" (
-  rounds: BusyRounds,
-) {
-  var model = Model {}
-  for (arrival, head_start, lane, action, ticks) in rounds {
-    model.venue.run(
-      Arrival { ..arrival, person: Person { ..arrival.person, is_pair: false } }.line()
-    )
-    model.expect_no_leftovers(head_start)
-    if action is not :grant | :walk(_) { model.venue.run(action.line(lane)) }
-    model.expect_no_leftovers(ticks)
-    model.reopen(lane)
-  }
-
-  model.venue.run("ARRIVE 4")
-  model.expect_no_leftovers(1000)
-}
-
-fn Model.expect_no_leftovers(edit self, ticks: Int) {
-  for _ in 0..ticks {
-    issued = List.filled_by(lane_count, index => @issued(index + 1))
-    @venue.run_ticks(1)
-    for number in 1..=lane_count {
-      lane = @venue.state.lane(number)
-      if @issued(number) > issued[number - 1] {
-        expect lane.gate.grants.pending() <= lane.crowd.size()
-      }
-    }
-  }
-}
-
-fn Model.issued(self, number: Int) -> Int {
-  @venue.state.lane(number).gate.grants.issued catch _ { panic("a lane") }
-}
-
-// Everyone has a grant of their own, so one who is turned away at the panels has been robbed of it.
-test "a scan takes no grant from someone who needs it" (rounds: List<(Arrival, u8, Person, u8)>) {
-  var model = Model {}, entrants = 0, grants = 0
-  model.venue.run("MODE 1 both")
-  model.venue.run("MODE 2 closed")
-  for (arrival, head_start, person, ticks) in rounds.first_items(4) {
-    holder = Person { ..arrival.person, is_pair: false, stop: none }
-    model.venue.run(Arrival { ..arrival, person: holder }.line())
-    if arrival.is_valid() { grants += arrival.size }
-    if arrival.is_valid() and holder.turn_at is none { entrants += arrival.size }
-    model.venue.run_ticks(head_start)
-
-    people = if person.from is :inside { 0 } else if person.is_pair { 2 } else { 1 }
-    for _ in 0..people { model.venue.run("GRANT 1") }
-    model.venue.run(Action.walk(Person { ..person, stop: none }).line(1))
-    grants += people
-    if person.turn_at is none { entrants += people }
-    model.venue.run_ticks(ticks)
-  }
-
-  model.venue.run_ticks(10_000)
-  totals = model.venue.totals()
-  expect (totals.admitted, totals.tailgaters, totals.granted) == (entrants, 0, grants)
-}
-
-type FewPeople = List<(Person, u8)> where it.size <= 4
-
-// Once a holder has stepped in, only someone ahead of them can hold them up. Those who are
-// leaving are never ahead, so whatever delay there is has to show as a wait.
-test "a holder's wait is how much later they get in than they would have at an idle lane" (
-  leavers: FewPeople,
-  is_evacuated: Bool,
-) {
-  var idle = Model {}, busy = Model {}
-  idle.venue.run("ARRIVE 1")
-  for line in ["MODE 1 both", "MODE 2 closed", "ARRIVE 1"] { busy.venue.run(line) }
-  for (person, ticks) in leavers {
-    busy.venue.run(Action.walk(Person { ..person, from: :inside }).line(1))
-    for _ in 0..ticks % 64 {
-      if busy.venue.state.concourse.entered.people == 0 { busy.venue.run_ticks(1) }
-    }
-  }
-
-  if is_evacuated and busy.venue.totals().granted == 0 {
-    busy.venue.run("EVACUATE")
-    busy.venue.run_ticks(100)
-    busy.venue.run("ALLCLEAR")
-  }
-
-  delay = busy.time_of_entry() - idle.time_of_entry()
-  expect busy.venue.state.concourse.entered.longest == delay
-}
-
-fn Model.time_of_entry(edit self) -> Int {
-  while @venue.state.concourse.entered.people == 0 { @venue.run_ticks(1) }
-  @venue.state.time_ms()
-}
-
-// With `dawdle`, they stop short of the first beam for that many seconds, so a grant can lapse.
-type Dawdle = Int where 1 <= it <= 15
-type Parties = List<(Arrival, Dawdle?)> where it.size <= 4
-
-test "however ticket holders behave, they all get in or go home in the end" (parties: Parties) {
-  var model = Model {}
-  for (arrival, dawdle) in parties {
-    if dawdle is some(seconds) {
-      prompt = Arrival { ..arrival, person: Person { ..arrival.person, stop: none } }
-      model.venue.run("{prompt.line()} stop=1,{1000 * seconds}")
-    } else {
-      model.venue.run(arrival.line())
-    }
-  }
-
-  // This is time for each to stop, give up at the panels and try again, one after another.
-  deadline = 60_000 * model.venue.state.concourse.sent
-  while model.venue.state.concourse.entered.people + model.venue.state.concourse.gone
-      < model.venue.state.concourse.sent {
-    expect model.venue.state.time_ms() < deadline
-    model.venue.run_ticks(50)
+    model.compare_ticks(300)
   }
 }

@@ -1,4 +1,4 @@
-// What generated tests order at a lane, and the lines that say so.
+// What generated tests order, and the lines that say so.
 import ./beams { Side }
 import ./faults { Fault }
 import ./gate { Mode }
@@ -64,4 +64,24 @@ pub table mode_word(mode: Mode) -> Str {
 
 pub fn part_word(fault: Fault) -> Text {
   if fault is :beam(beam) { "beam{beam}" } else { "motor" }
+}
+
+// ## Ticket holders
+
+pub type Few = Int where 1 <= it <= 4
+
+// `over` and `scan` are in ticks, and 0 leaves the option out.
+pub data Arrival { size: Few, over: u8, scan: u8, luck: Few, person: Person }
+
+pub fn Arrival.entrant(self) -> Person { Person { ..@person, from: :outside, tailgate_gap: none } }
+
+// One party in four has bad tickets.
+pub fn Arrival.is_valid(self) -> Bool { @luck != 2 }
+
+pub fn Arrival.line(self) -> Text {
+  var line = Action.walk(@entrant()).line(1).replace("WALK 1 in", "ARRIVE {@size}")
+  if @over > 0 { line.add(" over={20 * Int(@over)}") }
+  if @scan > 0 { line.add(" scan={20 * Int(@scan)}") }
+  if not @is_valid() { line.add(" invalid") }
+  line
 }
