@@ -3,7 +3,7 @@
 // its own. It works out what became of them by watching where they go, and not from what a lane
 // says.
 import ./events { Event }
-import ./orders { Action, Arrival, capacity_line }
+import ./orders { Action, Arrival, capacity_line, people_coming_in }
 import ./test_venue { TestVenue }
 import ./venue { Lane }
 import ./walker { View, Walker }
@@ -79,14 +79,6 @@ fn Model.limit_spares(edit self, index: Int) {
 
   while @spares[index] > 0 and @spares[index] + needed > lane.gate.grants.pending() {
     @spares[index] -= 1
-  }
-}
-
-fn people_coming_in(script: Script) -> Int {
-  if script.from is :outside {
-    1 + if script.is_pair { 1 } else { 0 }
-  } else {
-    0
   }
 }
 

@@ -1,4 +1,4 @@
-import ./orders { Person }
+import ./orders { Person, people_coming_in }
 import ./panels { Panels }
 
 test "after a tick of an evacuation, the queue has lost its entrants and nobody else" (
@@ -27,9 +27,6 @@ test "after a tick of an evacuation, the queue has lost its entrants and nobody 
     var queued = List<Script>()
     crowd.queue.each(script => queued.push(script))
     expect queued == expected
-    expect crowd.queued_entrants
-      == expected
-        .filter(script => script.from is :outside)
-        .sum(script => if script.is_pair { 2 } else { 1 })
+    expect crowd.queued_entrants == expected.sum(people_coming_in)
   }
 }

@@ -1,6 +1,6 @@
 // What must never happen to generated ticket holders, whatever the rules say. These tests use no
 // model, since one would share any mistake in the rules.
-import ./orders { Action, Arrival, Person }
+import ./orders { Action, Arrival, Person, people_coming_in }
 import ./test_venue { TestVenue }
 
 const lane_count = 2
@@ -54,7 +54,7 @@ test "a scan takes no grant from someone who needs it" (rounds: List<(Arrival, u
     if arrival.is_valid() and holder.turn_at is none { entrants += arrival.size }
     venue.run_ticks(head_start)
 
-    people = if person.from is :inside { 0 } else if person.is_pair { 2 } else { 1 }
+    people = people_coming_in(person.script())
     for _ in 0..people { venue.run("GRANT 1") }
     venue.run(Action.walk(Person { ..person, stop: none }).line(1))
     grants += people

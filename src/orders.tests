@@ -29,6 +29,15 @@ pub fn Person.script(self) -> Script {
   Script { from, pace, is_pair, bag_gap, tailgate_gap, stop, turn_at }
 }
 
+// These two mustn't use `Script.entrants`, which they check.
+pub fn headcount(script: Script) -> Int {
+  if script.is_pair { 2 } else { 1 }
+}
+
+pub fn people_coming_in(script: Script) -> Int {
+  if script.from is :outside { headcount(script) } else { 0 }
+}
+
 pub fn Action.line(self, lane: Int) -> Text {
   match self {
     :grant => "GRANT {lane}"

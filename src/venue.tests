@@ -1,7 +1,7 @@
 // Plays generated crowds and orders at one lane, and compares what the gate reports, from its beams
 // alone, with where the people really went.
 import ./beams { Beam, Side }
-import ./orders { Action, Person }
+import ./orders { Action, Person, headcount }
 import ./walker { Gap, Pace, lane_length }
 import ./witness { Witness }
 
@@ -55,7 +55,7 @@ fn Trial.tick(edit self) {
   for event in reported { @note(event) }
 
   if leaving is some(script) and @about_to_pass() is none {
-    people = if script.is_pair { 2 } else { 1 }
+    people = headcount(script)
     if script.from is :outside { @real.people_in += people } else { @real.people_out += people }
     if script.bag_gap is not none { @real.bags += 1 }
   }
@@ -159,7 +159,7 @@ test "in a dense crowd with a grant each, all who don't turn back get in, and no
   var trial = Trial { renews_grants: true }, expected = 0
   trial.act(:set_mode(:both))
   for person in people {
-    size = if person.is_pair { 2 } else { 1 }
+    size = headcount(person.script())
     for _ in 0..size { trial.act(:grant) }
     trial.act(:walk(person))
     if person.from is :outside and person.turn_at is none { expected += size }

@@ -6,7 +6,7 @@ import ./beams { Beam, Side }
 import ./events { Event, Passage }
 import ./faults { Fault }
 import ./gate { Mode }
-import ./orders { mode_word }
+import ./orders { headcount, mode_word }
 import ./refusal { Refusal }
 import ./walker { Heading, Script, Walker }
 
@@ -221,10 +221,6 @@ fn Visit.blocks(self, beam: Int) -> Bool {
 }
 
 fn Witness.is_blocked(self, beam: Int) -> Bool { @visits.any(visit => visit.blocks(beam)) }
-
-fn headcount(script: Script) -> Int {
-  if script.is_pair { 2 } else { 1 }
-}
 
 // The beams that something seems to block, numbered from the end at which it came in. A failed one
 // reads as its neighbor toward the panels does.
