@@ -3,9 +3,9 @@
 // its own. It works out what became of them by watching where they go, and not from what a lane
 // says.
 import ./events { Event }
+import ./lane { Lane }
 import ./orders { Action, Arrival, capacity_line, people_coming_in }
 import ./test_venue { TestVenue }
-import ./venue { Lane }
 import ./walker { View, Walker }
 
 const lane_count = 2

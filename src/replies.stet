@@ -1,8 +1,9 @@
 // Carries out queries and commands, and words their replies.
 import ./concourse { Concourse }
+import ./lane { Lane }
 import ./protocol { Command, Query }
 import ./refusal { Refusal }
-import ./venue { Lane, Venue }
+import ./venue { Venue }
 
 pub fn answer(venue: Venue, query: Query) -> Text {
   match query {

@@ -1,120 +1,24 @@
 // The row of lanes, which is the state that all connections share. Nothing here waits.
 import shared_state { SharedState, Visitor }
 import tasks
-import ./beams
 import ./concourse { Concourse, Party, Scan }
-import ./crowd { Crowd, Headcount }
-import ./events { Event, admissions, issues, lapses, settle_once }
+import ./crowd { Headcount }
+import ./events { Event, settle_once }
 import ./faults { Fault }
-import ./gate { Gate, Mode }
+import ./gate { Mode }
+import ./lane { Lane }
 import ./ledger { Ledger }
 import ./panels { swing_ticks }
 import ./refusal { Refusal }
-import ./spares { Spares }
 import ./ticks { ms_per_tick }
 import ./totals { Capacity }
-import ./walker { Outcome, Script, View }
+import ./walker { Script }
 
 pub type LaneCount = Int where 1 <= it <= 100
 
 pub const event_added = tasks.Notify.new()
 
 pub shared port Shared = SharedState<Venue>
-
-pub data Lane { gate: Gate = Gate(), crowd: Crowd = Crowd(), spares: Spares = Spares() }
-
-spec fn Lane.is_obstructed(self) -> Bool {
-  beams.any_beside_panels(@crowd.blocked_beams())
-    or beams.any_beside_panels(@gate.faults.failed_beams)
-}
-
-spec fn Lane.has_room_for_grant(self) -> Bool {
-  @gate.mode is :entry | :both and @gate.faults.is_empty() and @gate.grants.pending() < 1000
-}
-
-spec fn Lane.has_only_unneeded_spares(self) -> Bool {
-  @spares.count == 0 or @spares.count + @grants_needed() <= @gate.grants.pending()
-}
-
-// What a gate reported in a tick, and what became of the ticket holders who left its lane.
-data Report { events: List<Event>, outcomes: List<Outcome> }
-
-fn Lane.tick(edit self, is_evacuating: Bool) -> Report {
-  // The panels don't close on anyone, even one who stepped between them in this very tick.
-  claim if @is_obstructed() { @gate.panels.opening >= old @gate.panels.opening }
-
-  // The gate is given every beam as it is, and all that it reports is passed on.
-  claim (old @gate).ticked(@crowd.blocked_beams(), is_evacuating) is some((after, events))
-    and identical(@gate, after)
-    and result.events == events
-
-  claim @has_only_unneeded_spares()
-  claim admissions(result.events) == @gate.grants.spent - old @gate.grants.spent
-  claim lapses(result.events) == @gate.grants.lapsed - old @gate.grants.lapsed
-  claim issues(result.events) == 0 and @gate.grants.issued == old @gate.grants.issued
-  claim settle_once(result.events, old @gate.grants.settled(), @gate.grants.settled())
-
-  outcomes = @crowd.tick(View {
-    panels: @gate.panels,
-    is_entry_green: @gate.is_green(:outside, is_evacuating),
-    is_exit_green: @gate.is_green(:inside, is_evacuating),
-    is_evacuating,
-    is_in_service: @gate.faults.is_empty(),
-  })
-
-  // The gate goes second, so that its panels never act on an old reading.
-  events = @gate.tick(@crowd.blocked_beams(), is_evacuating)
-
-  for outcome in outcomes {
-    if outcome.fate is not :entered(_) { @spares.add() }
-  }
-
-  for event in events {
-    if event is :unused(grant) { @spares.note_lapse(grant) }
-  }
-
-  @limit_spares()
-  Report { events, outcomes }
-}
-
-// Those who have passed the panels need just the grants that they were given there.
-fn Lane.grants_needed(self) -> Int {
-  held = if @gate.grants.held == 0 { 0 } else { @gate.grants_held_at(@crowd.passing_beams()) }
-  @crowd.entrants_to_come() + held
-}
-
-fn Lane.limit_spares(edit self) {
-  if @spares.count > 0 { @spares.limit_to(@gate.grants.pending() - @grants_needed()) }
-}
-
-fn Lane.add_walkers(edit self, script: Script, count: Headcount) {
-  @crowd.add(script, count)
-  @limit_spares()
-}
-
-// For a good scan, just before its grant. One that's still set aside for someone who is backing out
-// has to wait for the next.
-fn Lane.lapse_spares(edit self) -> List<Event> {
-  // They all lapse, or every grant does that isn't set aside. Only those are reported, oldest
-  // first.
-  claim @spares.count == 0 or @gate.grants.available() == 0
-  claim @spares.count == old @spares.count - result.size
-  claim @gate.grants.pending() == old @gate.grants.pending() - result.size
-  claim every i, event in result {
-    event is :unused(grant) and grant == old @gate.grants.settled() + i + 1
-  }
-
-  count = min(@spares.count, @gate.grants.available())
-  @spares.note_scan(count, @gate.grants.issued + 1)
-  @gate.lapse_oldest(count)
-}
-
-// What a tick would make of a lane, and what it would report. Only claims use this.
-fn Lane.ticked(self, is_evacuating: Bool) -> (Lane, List<Event>)? {
-  var lane = copy self
-  events = lane.tick(is_evacuating).events
-  (lane, events)
-}
 
 pub type Venue {
   lanes: List<Lane>,
@@ -478,16 +382,6 @@ spec fn Venue.shows_scan(
   } else {
     identical(lane, before) and events == earlier
   }
-}
-
-// What a GRANT and then a WALK would make of a lane once its spares had lapsed, and the reports of
-// those. Only claims use this.
-fn Lane.with_entrant(self, script: Script) -> (Lane, List<Event>)? {
-  var lane = copy self
-  lapsed = lane.lapse_spares()
-  _ = lane.gate.grant(false) catch _ { return none }
-  lane.add_walkers(script, 1) catch _ { return none }
-  (lane, lapsed)
 }
 
 spec fn Venue.has_idle_reader(self, index: Int) -> Bool {

@@ -1,7 +1,11 @@
 // Plays generated crowds and orders at one lane, and compares what the gate reports, from its beams
 // alone, with where the people really went.
 import ./beams { Beam, Side }
+import ./faults { Fault }
+import ./gate { Mode }
 import ./orders { Action, Person, headcount }
+import ./panels { swing_ticks }
+import ./ticks { ms_per_tick }
 import ./walker { Gap, Pace, lane_length }
 import ./witness { Witness }
 
