@@ -6,9 +6,10 @@ import cli
 import net
 import tasks
 import server/listener
+import ./sharing { Shared }
 import ./talk
 import ./timekeeper { ClockKind }
-import ./venue { LaneCount, Shared }
+import ./venue { LaneCount }
 
 data Options {
   port: net.Port,            // where to listen, on this machine
@@ -23,7 +24,7 @@ fn main() { serve(talk.options) }
 
 fn serve(listener_options: listener.Options) {
   options = cli.read<Options>("gates")
-  with Shared = venue.share(options.lanes) {
+  with Shared = sharing.share(options.lanes) {
     has_listened = listener.serve(
       "127.0.0.1",
       options.port,

@@ -6,8 +6,8 @@ import server/listener
 import ./protocol { Request }
 import ./refusal { Refusal }
 import ./replies
+import ./sharing { Shared }
 import ./timekeeper { ClockKind }
-import ./venue { Shared }
 
 const max_line_size = 1024
 
@@ -27,7 +27,7 @@ pub fn handle_connection(edit connection: listener.Connection, clock: ClockKind)
   loop {
     session.send_events(edit connection)
     connection.mark_idle()  // A shutdown doesn't wait for a connection that is between requests.
-    line = connection.read_line_or(max_line_size, venue.event_added, () => session.is_behind())
+    line = connection.read_line_or(max_line_size, sharing.event_added, () => session.is_behind())
       else continue
 
     reply = session.respond(edit connection, protocol.parse(line)) catch Refusal(reason) {
@@ -52,7 +52,7 @@ fn Session.respond(edit self, edit connection: listener.Connection, request: Req
 
   match request {
     :query(query) => shared_state.read(Shared, state => replies.answer(state, query))
-    :command(command) => venue.change(state => replies.run(edit state, command))
+    :command(command) => sharing.change(state => replies.run(edit state, command))
     :step(ticks) => @step(edit connection, ticks)
     :watch(from) => @watch(edit connection, from)
   }

@@ -2,6 +2,7 @@
 import tasks
 import ./grants
 import ./journal
+import ./sharing
 import ./ticks { ms_per_tick }
 import ./venue { LaneCount }
 
@@ -19,7 +20,7 @@ pub type ClockKind = real | manual
 // Runs up to one batch of the ticks that are due, and returns how many it ran.
 pub fn run_batch(due: Int) -> Int {
   count = min(due, batch_ticks)
-  venue.change(state => {
+  sharing.change(state => {
     for _ in 0..count { state.tick() }
   })
 

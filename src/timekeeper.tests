@@ -1,9 +1,9 @@
 import shared_state
-import ./venue { Shared }
+import ./sharing { Shared }
 
 test "if a full venue's grants all lapse at once, a watcher can still read every report"
-    with Shared = venue.share(100) {
-  venue.change(state => {
+    with Shared = sharing.share(100) {
+  sharing.change(state => {
     for lane in 1..=100 {
       for _ in 0..1000 { _ = state.grant(lane) }
     }
