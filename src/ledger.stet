@@ -41,6 +41,17 @@ pub spec fn Ledger.events_at(self, lane: Int?) -> [Event] {
   @journal.history.filter(entry => entry.lane == lane).map(entry => entry.event)
 }
 
+// Whether every event since `before` was reported under a lane from `first` to `last`.
+pub spec fn Ledger.changed_only_lanes(self, before: Ledger, first: Int, last: Int) -> Bool {
+  every lane: Int? {
+    (lane is some(number) and first <= number <= last) or @events_at(lane) == before.events_at(lane)
+  }
+}
+
+pub spec fn Ledger.changed_only_lane(self, before: Ledger, lane: Int) -> Bool {
+  @changed_only_lanes(before, lane, lane)
+}
+
 // `now` is in ticks, and `lane` is none for an event that concerns them all.
 pub fn Ledger.report(edit self, now: Size, lane: Int?, event: Event) {
   claim @journal.history
@@ -56,9 +67,7 @@ pub fn Ledger.report(edit self, now: Size, lane: Int?, event: Event) {
 
 pub fn Ledger.report_all(edit self, now: Size, lane: Int, events: [Event]) {
   claim @events_at(lane) == (old self).events_at(lane) + events
-  claim every other: Int? {
-    other == lane or @events_at(other) == (old self).events_at(other)
-  }
+  claim @changed_only_lane(old self, lane)
 
   claim @totals.granted == old @totals.granted + issues(events)
   claim @totals.admitted == old @totals.admitted + admissions(events)
@@ -66,9 +75,7 @@ pub fn Ledger.report_all(edit self, now: Size, lane: Int, events: [Event]) {
 
   for index, event in events {
     invariant @events_at(lane) == (old self).events_at(lane) + events[..index]
-    invariant every other: Int? {
-      other == lane or @events_at(other) == (old self).events_at(other)
-    }
+    invariant @changed_only_lane(old self, lane)
 
     invariant @totals.granted == old @totals.granted + issues(events[..index])
     invariant @totals.admitted == old @totals.admitted + admissions(events[..index])

@@ -23,9 +23,7 @@ pub fn Venue.grant(edit self, number: Int) -> Size {
       and @ledger.events_at(number) == (old @ledger).events_at(number) + [:granted(result)]
   }
 
-  claim every lane: Int? {
-    lane == number or @ledger.events_at(lane) == (old @ledger).events_at(lane)
-  }
+  claim @ledger.changed_only_lane(old @ledger, number)
 
   index = @index_of(number)
   is_evacuating = @is_evacuating()

@@ -63,11 +63,7 @@ fn Venue.end_scans(edit self) {
   // There was a place just if one is still left, or a scan took one.
   claim (old @has_place()) == (@has_place() or @ledger.totals.granted != old @ledger.totals.granted)
 
-  claim every lane: Int? {
-    if not (lane is some(number) and 1 <= number <= @lanes.size) {
-      @ledger.events_at(lane) == (old @ledger).events_at(lane)
-    }
-  }
+  claim @ledger.changed_only_lanes(old @ledger, 1, @lanes.size)
 
   was_full = @is_full()
   for index in 0..@lanes.size {
@@ -91,11 +87,7 @@ fn Venue.end_scans(edit self) {
       )
     }
 
-    invariant every lane: Int? {
-      if not (lane is some(number) and 1 <= number <= index) {
-        @ledger.events_at(lane) == (old @ledger).events_at(lane)
-      }
-    }
+    invariant @ledger.changed_only_lanes(old @ledger, 1, index)
 
     @end_scan(index, was_full)
   }
@@ -129,9 +121,7 @@ fn Venue.end_scan(edit self, index: Size, was_full: Bool) {
       or (identical(lane, (old @lanes)[i]) and @concourse.readers[i] == (old @concourse).readers[i])
   }
 
-  claim every lane: Int? {
-    lane == index + 1 or @ledger.events_at(lane) == (old @ledger).events_at(lane)
-  }
+  claim @ledger.changed_only_lane(old @ledger, index + 1)
 
   scan = @concourse.readers[index] else return
   lane = @lanes[index]
@@ -166,9 +156,7 @@ fn Venue.finish_scan(edit self, index: Size, scan: Scan) {
     i == index or reader == (old @concourse).readers[i]
   }
 
-  claim every lane: Int? {
-    lane == index + 1 or @ledger.events_at(lane) == (old @ledger).events_at(lane)
-  }
+  claim @ledger.changed_only_lane(old @ledger, index + 1)
 
   @concourse.finish_scan(index)
   if scan.ticket.is_valid {

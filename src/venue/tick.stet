@@ -19,11 +19,7 @@ pub fn Venue.tick(edit self) {
       )
   }
 
-  claim every lane: Int? {
-    if not (lane is some(number) and 1 <= number <= @lanes.size) {
-      @ledger.events_at(lane) == (old @ledger).events_at(lane)
-    }
-  }
+  claim @ledger.changed_only_lanes(old @ledger, 1, @lanes.size)
 
   // A tick gives nobody a grant without a good ticket, and gives no ticket two.
   claim every index, lane in @lanes {
@@ -51,11 +47,7 @@ fn Venue.move_lanes(edit self) {
       and @ledger.events_at(index + 1) == (old @ledger).events_at(index + 1) + events
   }
 
-  claim every lane: Int? {
-    if not (lane is some(number) and 1 <= number <= @lanes.size) {
-      @ledger.events_at(lane) == (old @ledger).events_at(lane)
-    }
-  }
+  claim @ledger.changed_only_lanes(old @ledger, 1, @lanes.size)
 
   is_evacuating = @is_evacuating()
   @now += 1
@@ -74,11 +66,7 @@ fn Venue.move_lanes(edit self) {
       }
     }
 
-    invariant every lane: Int? {
-      if not (lane is some(number) and 1 <= number <= index) {
-        @ledger.events_at(lane) == (old @ledger).events_at(lane)
-      }
-    }
+    invariant @ledger.changed_only_lanes(old @ledger, 1, index)
 
     report = @lanes[index].tick(is_evacuating)
     @ledger.report_all(@now, index + 1, report.events)
