@@ -181,7 +181,7 @@ fn Model.run_readers(edit self) {
       @fans[id].stage = :waiting
     } else if order.is_valid() {
       while @spares[index] > 0 and @lanes[index].gate.grants.available() > 0 {
-        @note(index, @lanes[index].gate.lapse_oldest(1)[0])
+        @note(index, @lanes[index].gate.lapse_early(1)[0])
         @spares[index] -= 1
       }
 

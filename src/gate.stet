@@ -54,23 +54,6 @@ pub fn Gate.grant(edit self, is_evacuating: Bool) -> Size {
   @grants.issue()
 }
 
-// Lapses the oldest grants before their time.
-pub fn Gate.lapse_oldest(edit self, count: Size) -> List<Event> {
-  require count <= @grants.available()
-
-  claim result.size == count and @grants.lapsed == old @grants.lapsed + count
-  claim every i, event in result {
-    event is :unused(grant) and grant == old @grants.settled() + i + 1
-  }
-
-  claim settle_once(result, old @grants.settled(), @grants.settled())
-  claim admissions(result) == 0 and issues(result) == 0 and lapses(result) == count
-
-  events = @grants.lapse_oldest(count).map(grant => Event.unused(grant))
-  proof lapses_in_order(events, old @grants.settled())
-  events
-}
-
 // How many grants are set aside for whoever is blocking these beams.
 pub fn Gate.grants_held_at(self, blocked: Beams) -> Int {
   @figures.sum(figure => {
@@ -145,7 +128,7 @@ pub fn Gate.tick(edit self, blocked: Beams, is_evacuating: Bool) -> List<Event> 
 
   var events = @follow_figures(blocked)
   @judge_arrivals(is_evacuating)
-  events.append(@lapse_grants())
+  events.append(@lapse_by_time())
   events.append(@move_panels(@choose_motion(blocked, is_evacuating)))
   events
 }
@@ -157,16 +140,31 @@ pub fn Gate.ticked(self, blocked: Beams, is_evacuating: Bool) -> (Gate, List<Eve
   (gate, events)
 }
 
-fn Gate.lapse_grants(edit self) -> List<Event> {
+// ## Lapsing grants
+
+// A grant's time only runs while the lane is empty.
+fn Gate.lapse_by_time(edit self) -> List<Event> {
   claim result.all(event => event is :unused(_))
   claim @grants.idle_ticks == old @grants.idle_ticks + if @figures.is_empty() { 1 } else { 0 }
   claim settle_once(result, old @grants.settled(), @grants.settled())
   claim admissions(result) == 0 and lapses(result) == @grants.lapsed - old @grants.lapsed
 
-  if not @figures.is_empty() { return [] }
-  events = @grants.idle().map(grant => Event.unused(grant))
-  proof lapses_in_order(events, old @grants.settled())
-  events
+  if @figures.is_empty() { @grants.idle() } else { [] }
+}
+
+// Lapses the oldest grants before their time.
+pub fn Gate.lapse_early(edit self, count: Size) -> List<Event> {
+  require count <= @grants.available()
+
+  claim result.size == count and @grants.lapsed == old @grants.lapsed + count
+  claim every i, event in result {
+    event is :unused(grant) and grant == old @grants.settled() + i + 1
+  }
+
+  claim settle_once(result, old @grants.settled(), @grants.settled())
+  claim admissions(result) == 0 and issues(result) == 0 and lapses(result) == count
+
+  @grants.lapse_oldest(count)
 }
 
 // ## Passages

@@ -1,5 +1,6 @@
 // One lane's grants. They're numbered from 1, and settled in that order: each is either spent on a
 // passage or lapses unused.
+import ./events { Event, lapses_in_order, settle_once }
 import ./refusal { Refusal }
 import ./ticks { ticks_per_second }
 
@@ -80,33 +81,40 @@ pub fn Grants.spend(edit self) -> Int {
   @spent + @lapsed
 }
 
-// Counts a tick in which the lane stood empty, and returns the numbers of the grants that lapsed.
-pub fn Grants.idle(edit self) -> List<Int> {
+// Counts a tick in which the lane stood empty, and reports the grants that lapsed.
+pub fn Grants.idle(edit self) -> List<Event> {
   proved require @held == 0
 
   // Just those whose time is up lapse.
   claim @idle_ticks == old @idle_ticks + 1
   claim @deadlines == (old @deadlines).filter(deadline => deadline > @idle_ticks)
 
-  // Only pending grants lapse, and each one that does is returned.
+  // Only pending grants lapse, and each one that does is reported.
   claim @lapsed == old @lapsed + result.size
-  claim every i, number in result { number == old @spent + old @lapsed + i + 1 }
+  claim every i, event in result {
+    event is :unused(grant) and grant == old @spent + old @lapsed + i + 1
+  }
 
-  numbers = @lapse_oldest(@deadlines.count(deadline => deadline <= @idle_ticks + 1))
+  events = @lapse_oldest(@deadlines.count(deadline => deadline <= @idle_ticks + 1))
   @idle_ticks += 1
-  numbers
+  events
 }
 
-// Lapses the oldest grants, whether or not their time is up, and returns their numbers.
-pub fn Grants.lapse_oldest(edit self, count: Size) -> List<Int> {
+// Lapses the oldest grants, whether or not their time is up, and reports each as unused.
+pub fn Grants.lapse_oldest(edit self, count: Size) -> List<Event> {
   require count <= @available()
 
   claim result.size == count and @lapsed == old @lapsed + count
   claim @deadlines == (old @deadlines)[count..]
-  claim every i, number in result { number == old @spent + old @lapsed + i + 1 }
+  claim every i, event in result {
+    event is :unused(grant) and grant == old @spent + old @lapsed + i + 1
+  }
 
-  numbers = List.filled_by(count, i => @spent + @lapsed + i + 1)
+  claim settle_once(result, old @settled(), @settled())
+
+  events = List.filled_by(count, i => Event.unused(@spent + @lapsed + i + 1))
+  proof lapses_in_order(events, @settled())
   @deadlines.remove_range(0, count)
   @lapsed += count
-  numbers
+  events
 }

@@ -78,7 +78,7 @@ pub fn Lane.lapse_spares(edit self) -> List<Event> {
 
   count = min(@spares.count, @gate.grants.available())
   @spares.note_scan(count, @gate.grants.issued + 1)
-  @gate.lapse_oldest(count)
+  @gate.lapse_early(count)
 }
 
 // ## Terms for claims
