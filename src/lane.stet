@@ -3,7 +3,7 @@ import ./beams
 import ./crowd { Crowd, Headcount }
 import ./events { Event, admissions, issues, lapses, settle_once }
 import ./gate { Gate }
-import ./spares { Spares }
+import ./spares { Spares, grants_needed }
 import ./walker { Outcome, Script, View }
 
 pub data Lane { gate: Gate = Gate(), crowd: Crowd = Crowd(), spares: Spares = Spares() }
@@ -37,48 +37,14 @@ pub fn Lane.tick(edit self, is_evacuating: Bool) -> Report {
   // The gate goes second, so that its panels never act on an old reading.
   events = @gate.tick(@crowd.blocked_beams(), is_evacuating)
 
-  for outcome in outcomes {
-    if outcome.fate is not :entered(_) { @spares.add() }
-  }
-
-  for event in events {
-    if event is :unused(grant) { @spares.note_lapse(grant) }
-  }
-
-  @limit_spares()
+  @spares.note_tick(outcomes, events)
+  @spares.give_up_needed(@gate, @crowd)
   Report { events, outcomes }
-}
-
-// Those who have passed the panels need just the grants that they were given there.
-pub fn Lane.grants_needed(self) -> Int {
-  held = if @gate.grants.held == 0 { 0 } else { @gate.grants_held_at(@crowd.passing_beams()) }
-  @crowd.entrants_to_come() + held
-}
-
-fn Lane.limit_spares(edit self) {
-  if @spares.count > 0 { @spares.limit_to(@gate.grants.pending() - @grants_needed()) }
 }
 
 pub fn Lane.add_walkers(edit self, script: Script, count: Headcount) {
   @crowd.add(script, count)
-  @limit_spares()
-}
-
-// For a good scan, just before its grant. One that's still set aside for someone who is backing out
-// has to wait for the next.
-pub fn Lane.lapse_spares(edit self) -> List<Event> {
-  // They all lapse, or every grant does that isn't set aside. Only those are reported, oldest
-  // first.
-  claim @spares.count == 0 or @gate.grants.available() == 0
-  claim @spares.count == old @spares.count - result.size
-  claim @gate.grants.pending() == old @gate.grants.pending() - result.size
-  claim every i, event in result {
-    event is :unused(grant) and grant == old @gate.grants.settled() + i + 1
-  }
-
-  count = min(@spares.count, @gate.grants.available())
-  @spares.note_scan(count, @gate.grants.issued + 1)
-  @gate.lapse_early(count)
+  @spares.give_up_needed(@gate, @crowd)
 }
 
 // ## Terms for claims
@@ -93,7 +59,7 @@ pub spec fn Lane.has_room_for_grant(self) -> Bool {
 }
 
 pub spec fn Lane.has_only_unneeded_spares(self) -> Bool {
-  @spares.count == 0 or @spares.count + @grants_needed() <= @gate.grants.pending()
+  @spares.count == 0 or @spares.count + grants_needed(@gate, @crowd) <= @gate.grants.pending()
 }
 
 // What a tick would make of a lane, and what it would report. Only claims use this.
@@ -107,8 +73,9 @@ pub fn Lane.ticked(self, is_evacuating: Bool) -> (Lane, List<Event>)? {
 // those. Only claims use this.
 pub fn Lane.with_entrant(self, script: Script) -> (Lane, List<Event>)? {
   var lane = copy self
-  lapsed = lane.lapse_spares()
-  _ = lane.gate.grant(false) catch _ { return none }
+  lapsed = lane.spares.lapse_for_scan(edit lane.gate)
+  grant = lane.gate.grant(false) catch _ { return none }
+  lane.spares.note_scanned_grant(grant)
   lane.add_walkers(script, 1) catch _ { return none }
   (lane, lapsed)
 }

@@ -11,6 +11,7 @@ import ./lane { Lane }
 import ./ledger { Ledger }
 import ./panels { swing_ticks }
 import ./refusal { Refusal }
+import ./spares { grants_needed }
 import ./ticks { ms_per_tick }
 import ./totals { Capacity }
 import ./walker { Script }

@@ -29,7 +29,7 @@ spec fn Venue.shows_scan(
     // It takes away only spares, so the new grant comes on top of all that were needed.
     pending = before.gate.grants.pending()
     lane.gate.grants.issued == before.gate.grants.issued + 1
-      and lane.gate.grants.pending() > min(pending, before.grants_needed())
+      and lane.gate.grants.pending() > min(pending, grants_needed(before.gate, before.crowd))
       and before.with_entrant(scan.script()) is some((expected, lapsed))
       and events == earlier + lapsed + [:granted(lane.gate.grants.issued)]
       and identical(lane, expected)
@@ -148,7 +148,7 @@ fn Venue.finish_scan(edit self, index: Size, scan: Scan) {
   claim if scan.ticket.is_valid {
     @lanes[index].gate.grants.issued == before.gate.grants.issued + 1
       and @lanes[index].gate.grants.pending()
-        > min(before.gate.grants.pending(), before.grants_needed())
+        > min(before.gate.grants.pending(), grants_needed(before.gate, before.crowd))
   }
 
   claim every i, lane in @lanes { i == index or identical(lane, (old @lanes)[i]) }
@@ -160,8 +160,11 @@ fn Venue.finish_scan(edit self, index: Size, scan: Scan) {
 
   @concourse.finish_scan(index)
   if scan.ticket.is_valid {
-    @ledger.report_all(@now, index + 1, @lanes[index].lapse_spares())
-    _ = @grant(index + 1) catch _ { panic("the lane takes a grant") }
+    edit lane = @lanes[index]
+    lapsed = lane.spares.lapse_for_scan(edit lane.gate)
+    @ledger.report_all(@now, index + 1, lapsed)
+    grant = @grant(index + 1) catch _ { panic("the lane takes a grant") }
+    @lanes[index].spares.note_scanned_grant(grant)
     @send_walkers(index + 1, scan.script(), 1) catch _ { panic("the lane takes a walker") }
   } else {
     @ledger.report(@now, index + 1, :rejected)
