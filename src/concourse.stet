@@ -16,13 +16,16 @@ pub data Party { size: PartySize, over_ticks: Size = 0, ticket: Ticket = Ticket 
 // `start` is a tick.
 pub data Scan { holder: Holder, ticket: Ticket, start: Size }
 
+// The tick in which its time is up.
+pub fn Scan.end(self) -> Int { @start + @ticket.scan_ticks }
+
 // How they walk in, once their ticket has been accepted.
 pub fn Scan.script(self) -> Script { Script { ..@ticket.script, holder: @holder.number } }
 
 // How many ticks they waited in all, if this was their last scan: in the line, and then at the
 // lane. Nobody can step in before the tick after their grant.
 fn Scan.wait(self, stepped_in: Int) -> Int {
-  granted = @start + @ticket.scan_ticks
+  granted = @end()
   (@start - @holder.arrival) + (stepped_in - (granted + 1))
 }
 

@@ -1,5 +1,5 @@
 // The row of lanes, and the rules that every order and tick has to keep. Nothing here waits.
-part venue/orders, venue/capacity, venue/tick, venue/readers
+part venue/orders, venue/capacity, venue/tick, venue/readers, venue/reader_terms
 
 import shared_state { Visitor }
 import ./concourse { Concourse, Party, Scan }
@@ -55,12 +55,13 @@ pub type Venue {
   claim every method except [break_part, repair] {
     every index, lane in @lanes { lane.gate.faults == (old @lanes)[index].gate.faults }
   }
-  // **Only a tick** settles a grant or changes the number inside. No order does.
+  // **Only a tick admits anyone** or changes the number inside, and it does so as the lanes move.
   claim every method except [tick, move_lanes] {
     @ledger.totals.inside == old @ledger.totals.inside
       and @ledger.totals.admitted == old @ledger.totals.admitted
   }
-  claim every method except [tick, move_lanes, end_scans, end_scan, finish_scan] {
+  // **Only a tick lapses a grant.** More of its steps may do that, since a good scan lapses spares.
+  claim every method except [tick, move_lanes, finish_scans, finish_scan, accept_ticket] {
     @ledger.totals.unused == old @ledger.totals.unused
   }
   // **Nobody needs a spare.**

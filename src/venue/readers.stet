@@ -1,182 +1,120 @@
-// The ticket reader at each lane. Scans end and start once the lanes have moved.
+// The ticket reader at each lane. Once the lanes have moved, a tick breaks off the scans that can't
+// go on, finishes those that are due, and starts new ones.
 part of venue
 
-spec fn Venue.finishes(self, scan: Scan, lane: Lane) -> Bool {
-  is_broken_off = @is_evacuating() or not lane.has_room_for_grant() or lane.crowd.size() >= 10_000
-  not is_broken_off and @now - scan.start >= scan.ticket.scan_ticks
+// Whether a GRANT at this lane would be taken now.
+fn Venue.would_grant(self, index: Size) -> Bool {
+  @lanes[index].gate.would_grant(@is_evacuating()) and not @is_full()
 }
 
-// **One good scan, one grant.** Whether a lane and its events are what its reader had to make of
-// `before` and `earlier` in this tick. `was_full` is about the venue before any scan finished.
-spec fn Venue.shows_scan(
-  self,
-  index: Int,
-  reader: Scan?,
-  before: Lane,
-  earlier: [Event],
-  was_full: Bool,
-) -> Bool {
-  lane = @lanes.get(index) else return false
-  events = @ledger.events_at(index + 1)
-  if reader is some(scan) and not was_full and @finishes(scan, before) {
-    if not scan.ticket.is_valid {
-      return identical(lane, before) and events == earlier + [:rejected]
+// ## Breaking scans off
+
+// This is done for all lanes before any scan finishes. So when one lane takes the last place, a bad
+// ticket at another is still rejected in that tick, and a longer scan goes on until the next.
+fn Venue.break_off_scans(edit self) {
+  claim every index, lane in @lanes {
+    @concourse.readers[index]
+      == @unbroken_scan((old @concourse).readers[index], lane, not @has_place())
+  }
+
+  for index in 0..@lanes.size {
+    invariant every i in index..@lanes.size { @concourse.readers[i] == (old @concourse).readers[i] }
+    invariant every i in 0..index {
+      @concourse.readers[i]
+        == @unbroken_scan((old @concourse).readers[i], @lanes[i], not @has_place())
     }
 
-    // A good ticket only goes without if other lanes have taken the last places.
-    if identical(lane, before) { return events == earlier and not @has_place() }
-
-    // It takes away only spares, so the new grant comes on top of all that were needed.
-    pending = before.gate.grants.pending()
-    lane.gate.grants.issued == before.gate.grants.issued + 1
-      and lane.gate.grants.pending() > min(pending, grants_needed(before.gate, before.crowd))
-      and before.with_entrant(scan.script()) is some((expected, lapsed))
-      and events == earlier + lapsed + [:granted(lane.gate.grants.issued)]
-      and identical(lane, expected)
-  } else {
-    identical(lane, before) and events == earlier
+    if @concourse.readers[index] is not none { _ = @break_off_if_refused(index) }
   }
 }
 
-spec fn Venue.has_idle_reader(self, index: Int) -> Bool {
-  @lanes.get(index) is some(lane)
-    and @concourse.readers.get(index) is some(none)
-    and lane.crowd.size() == lane.crowd.walkers.size
-    and lane.has_room_for_grant()
-    and not @is_evacuating()
-    and @has_place()
+// Breaks a scan off if its lane would refuse a GRANT or a WALK, and returns whether it did.
+fn Venue.break_off_if_refused(edit self, index: Size) -> Bool {
+  require index < @lanes.size
+
+  is_refused = not (@would_grant(index) and @lanes[index].crowd.has_room_for(1))
+  if is_refused { @concourse.break_off_scan(index) }
+  is_refused
 }
 
-// One pass both breaks scans off and finishes them. A lane affects the others only by taking a
-// place, so they're all told whether the venue was full before any scan finished.
-fn Venue.end_scans(edit self) {
+// ## Finishing scans
+
+fn Venue.finish_scans(edit self) {
+  proved require every index, lane in @lanes {
+    @concourse.readers[index] is none or @lets_scan_go_on(lane)
+  }
+
   claim every index, lane in old @lanes {
-    @shows_scan(
-      index,
-      (old @concourse).readers[index],
-      lane,
-      (old @ledger).events_at(index + 1),
-      not old @has_place(),
-    )
+    @shows_scan(index, (old @concourse).readers[index], lane, (old @ledger).events_at(index + 1))
   }
 
-  // There was a place just if one is still left, or a scan took one.
-  claim (old @has_place()) == (@has_place() or @ledger.totals.granted != old @ledger.totals.granted)
-
+  claim @was_full_before_scans(old @ledger) == not old @has_place()
   claim @ledger.changed_only_lanes(old @ledger, 1, @lanes.size)
 
-  was_full = @is_full()
   for index in 0..@lanes.size {
-    invariant every i in index..@lanes.size {
-      identical(@lanes[i], (old @lanes)[i]) and @concourse.readers[i] == (old @concourse).readers[i]
-    }
-
+    invariant every i in index..@lanes.size { @has_same_lane(old self, i) }
+    invariant @ledger.changed_only_lanes(old @ledger, 1, index)
     invariant if @ledger.totals.granted == old @ledger.totals.granted {
       @places_taken() == old @places_taken()
     } else {
-      @ledger.totals.granted > old @ledger.totals.granted and not was_full and @is_within_capacity()
+      @ledger.totals.granted > old @ledger.totals.granted
+        and old @has_place()
+        and @is_within_capacity()
     }
 
     invariant every i in 0..index {
-      @shows_scan(
-        i,
-        (old @concourse).readers[i],
-        (old @lanes)[i],
-        (old @ledger).events_at(i + 1),
-        was_full,
-      )
+      @shows_scan(i, (old @concourse).readers[i], (old @lanes)[i], (old @ledger).events_at(i + 1))
     }
 
-    invariant @ledger.changed_only_lanes(old @ledger, 1, index)
-
-    @end_scan(index, was_full)
-  }
-}
-
-fn Venue.end_scan(edit self, index: Size, was_full: Bool) {
-  require index < @lanes.size
-
-  claim @shows_scan(
-    index,
-    (old @concourse).readers[index],
-    (old @lanes)[index],
-    (old @ledger).events_at(index + 1),
-    was_full,
-  )
-
-  // Spares lapse only for a grant, and that needs a place before they do.
-  claim if @ledger.totals.granted == old @ledger.totals.granted {
-    @places_taken() == old @places_taken()
-  } else {
-    @ledger.totals.granted == old @ledger.totals.granted + 1 and not was_full and old @has_place()
-  }
-
-  // A scan that has finished can't finish again.
-  claim if (old @concourse).readers[index] is some(scan) and @finishes(scan, (old @lanes)[index]) {
-    @concourse.readers[index] is none
-  }
-
-  claim every i, lane in @lanes {
-    i == index
-      or (identical(lane, (old @lanes)[i]) and @concourse.readers[i] == (old @concourse).readers[i])
-  }
-
-  claim @ledger.changed_only_lane(old @ledger, index + 1)
-
-  scan = @concourse.readers[index] else return
-  lane = @lanes[index]
-  if was_full or not (lane.gate.would_grant(@is_evacuating()) and lane.crowd.has_room_for(1)) {
-    @concourse.break_off_scan(index)
-  } else if scan.start + scan.ticket.scan_ticks <= @now {
-    has_lost_last_place = scan.ticket.is_valid and @is_full()
-    if has_lost_last_place { @concourse.break_off_scan(index) } else { @finish_scan(index, scan) }
+    if @concourse.readers[index] is some(scan) and scan.end() <= @now { @finish_scan(index, scan) }
   }
 }
 
 fn Venue.finish_scan(edit self, index: Size, scan: Scan) {
   require index < @lanes.size
+  proved require @lets_scan_go_on(@lanes[index])
 
-  spec before = (old @lanes)[index]
-  spec earlier = (old @ledger).events_at(index + 1)
-  claim if scan.ticket.is_valid {
-    before.with_entrant(scan.script()) is some((expected, lapsed))
-      and identical(@lanes[index], expected)
-      and @ledger.events_at(index + 1)
-        == earlier + lapsed + [:granted(before.gate.grants.issued + 1)]
+  claim @shows_finished_scan(index, scan, (old @lanes)[index], (old @ledger).events_at(index + 1))
+  claim @changed_only_lane(old self, index)
+
+  // Spares lapse only for a grant, and that needs a place before they do.
+  claim if @ledger.totals.granted == old @ledger.totals.granted {
+    @places_taken() == old @places_taken()
+  } else {
+    @ledger.totals.granted == old @ledger.totals.granted + 1 and old @has_place()
   }
 
-  claim if scan.ticket.is_valid {
-    @lanes[index].gate.grants.issued == before.gate.grants.issued + 1
-      and @lanes[index].gate.grants.pending()
-        > min(before.gate.grants.pending(), grants_needed(before.gate, before.crowd))
-  }
+  // A scan that has finished can't finish again.
+  claim @concourse.readers[index] is none
 
-  claim every i, lane in @lanes { i == index or identical(lane, (old @lanes)[i]) }
-  claim every i, reader in @concourse.readers {
-    i == index or reader == (old @concourse).readers[i]
-  }
-
-  claim @ledger.changed_only_lane(old @ledger, index + 1)
+  // A lower lane may have taken the last place in this very tick.
+  if scan.ticket.is_valid and @break_off_if_refused(index) { return }
 
   @concourse.finish_scan(index)
   if scan.ticket.is_valid {
-    edit lane = @lanes[index]
-    lapsed = lane.spares.lapse_for_scan(edit lane.gate)
-    @ledger.report_all(@now, index + 1, lapsed)
-    grant = @grant(index + 1) catch _ { panic("the lane takes a grant") }
-    @lanes[index].spares.note_scanned_grant(grant)
-    @send_walkers(index + 1, scan.script(), 1) catch _ { panic("the lane takes a walker") }
+    @accept_ticket(index, scan)
   } else {
     @ledger.report(@now, index + 1, :rejected)
   }
 }
 
-fn Venue.is_reader_free(self, index: Size) -> Bool {
-  @concourse.readers[index] is none
-    and not @lanes[index].crowd.has_queue()
-    and @lanes[index].gate.would_grant(@is_evacuating())
-    and not @is_full()
+fn Venue.accept_ticket(edit self, index: Size, scan: Scan) {
+  require index < @lanes.size
+  proved require @lets_scan_go_on(@lanes[index]) and @has_place()
+
+  claim @shows_accepted_ticket(index, scan, (old @lanes)[index], (old @ledger).events_at(index + 1))
+  claim @changed_only_lane(old self, index)
+  claim @ledger.totals.granted == old @ledger.totals.granted + 1
+
+  edit lane = @lanes[index]
+  lapsed = lane.spares.lapse_for_scan(edit lane.gate)
+  @ledger.report_all(@now, index + 1, lapsed)
+  grant = @grant(index + 1) catch _ { panic("the lane takes a grant") }
+  @lanes[index].spares.note_scanned_grant(grant)
+  @send_walkers(index + 1, scan.script(), 1) catch _ { panic("the lane takes a walker") }
 }
+
+// ## Starting scans
 
 fn Venue.start_scans(edit self) {
   claim @concourse.waiting.size() == 0
@@ -188,4 +126,8 @@ fn Venue.start_scans(edit self) {
     if @concourse.waiting.size() == 0 { return }
     if @is_reader_free(index) { @concourse.start_scan(index, @now) }
   }
+}
+
+fn Venue.is_reader_free(self, index: Size) -> Bool {
+  @concourse.readers[index] is none and not @lanes[index].crowd.has_queue() and @would_grant(index)
 }

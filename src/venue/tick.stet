@@ -12,10 +12,9 @@ pub fn Venue.tick(edit self) {
     lane.ticked(old @is_evacuating()) is some((moved, events))
       and @shows_scan(
         index,
-        (old @concourse).readers[index],
+        @unbroken_scan((old @concourse).readers[index], moved, @was_full_before_scans(old @ledger)),
         moved,
         (old @ledger).events_at(index + 1) + events,
-        was_full: not @has_place() and @ledger.totals.granted == old @ledger.totals.granted,
       )
   }
 
@@ -32,10 +31,15 @@ pub fn Venue.tick(edit self) {
     or every index in 0..@lanes.size { not @has_idle_reader(index) }
 
   @move_lanes()
-  @end_scans()
+  spec was_full = not @has_place()
+  @break_off_scans()
+  @finish_scans()
   @concourse.receive_arrivals(@now)
   @start_scans()
   @concourse.measure_line()
+
+  // This shows that the claim on reports means the moment when the lanes had just moved.
+  prove @was_full_before_scans(old @ledger) == was_full
 }
 
 fn Venue.move_lanes(edit self) {
