@@ -121,7 +121,9 @@ pub fn Concourse.finish_scan(edit self, reader: Size) {
 
 // ## Leaving a lane
 
-pub fn Concourse.record(edit self, outcome: Outcome, now: Size) {
+// Moves a holder who has left a lane or its queue to where they go next. Only one who has to scan
+// again keeps a ticket.
+pub fn Concourse.move_on_or_retry(edit self, outcome: Outcome, now: Size) {
   index = @walking.find_where(scan => scan.holder.number == outcome.holder)
     else panic("they were in a lane or its queue")
   scan = @walking.swap_remove(index)
@@ -129,13 +131,12 @@ pub fn Concourse.record(edit self, outcome: Outcome, now: Size) {
     :entered(ticks_in_lane) =>
       @entered.add(scan.wait(stepped_in: now - ticks_in_lane) * ms_per_tick)
     :gone_home => @gone += 1
-    :back_in_line => {
-      // A stop that let one grant lapse would let them all, and hold up the line for ever.
-      script = Script { ..scan.ticket.script, stop: none }
-      @tickets.put(outcome.holder, Ticket { ..scan.ticket, script })
-      return @waiting.join(scan.holder)
-    }
+    :back_in_line => @waiting.join(scan.holder)
   }
 
-  @tickets.remove(outcome.holder)
+  if outcome.fate is :back_in_line {
+    @tickets.put(outcome.holder, scan.ticket.for_another_try())
+  } else {
+    @tickets.remove(outcome.holder)
+  }
 }

@@ -66,7 +66,7 @@ fn Model.order(edit self, number: LaneNumber, action: Action) {
 fn Model.limit_spares(edit self, index: Int) {
   lane = @lanes[index]
   var needed = 0
-  lane.crowd.queue.each(script => needed += people_coming_in(script))
+  lane.crowd.queue.scripts.each(script => needed += people_coming_in(script))
   for walker in lane.crowd.walkers {
     if walker.heading is :onward and walker.front > 85 {
       var beams = [false; 20]

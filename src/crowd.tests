@@ -25,8 +25,8 @@ test "after a tick of an evacuation, the queue has lost its entrants and nobody 
     if is_evacuating { expected.retain(script => script.from is :inside) }
 
     var queued = List<Script>()
-    crowd.queue.each(script => queued.push(script))
+    crowd.queue.scripts.each(script => queued.push(script))
     expect queued == expected
-    expect crowd.queued_entrants == expected.sum(people_coming_in)
+    expect crowd.queue.entrants == expected.sum(people_coming_in)
   }
 }

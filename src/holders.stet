@@ -10,6 +10,12 @@ pub data Ticket {
   script: Script = Script { from: :outside },
 }
 
+// A holder who scans again walks without their stop. A stop that let one grant lapse would let them
+// all, and hold up the line for ever.
+pub fn Ticket.for_another_try(self) -> Ticket {
+  Ticket { ..self, script: Script { ..@script, stop: none } }
+}
+
 // `arrival` is a tick. They're numbered as they're sent, so the order of these fields gives a tie
 // to the earlier ARRIVE, and then to the earlier person in it.
 pub data Holder { arrival: Size, number: Size }

@@ -41,6 +41,8 @@ pub data Stop { at: Place, ticks: Size }
 
 pub fn Script.following_gap(self) -> Gap { @tailgate_gap else min_gap }
 
+pub fn Script.is_inbound(self) -> Bool { @from is :outside }
+
 // How many people a script would bring in.
 pub fn Script.entrants(self) -> Size {
   if @from is :inside { 0 } else if @is_pair { 2 } else { 1 }
@@ -54,9 +56,6 @@ pub data View {
   is_evacuating: Bool,
   is_in_service: Bool,
 }
-
-// A lane is single file, so in an evacuation anyone from outside is in the way.
-pub fn Script.is_put_off(self, view: View) -> Bool { view.is_evacuating and @from is :outside }
 
 // `front` is the point that's furthest into the lane, even while they're backing out.
 pub type Walker {
@@ -159,7 +158,9 @@ pub fn Walker.step(edit self, view: View, room: Int?) {
   }
 
   @ticks_in_lane += 1
-  if @script.is_put_off(view) {
+
+  // A lane is single file, so in an evacuation anyone from outside is in the way.
+  if view.is_evacuating and @script.is_inbound() {
     @script.stop = none
     if not @has_reached_panels() { @heading = :backing_out }
   }

@@ -74,6 +74,6 @@ fn Venue.move_lanes(edit self) {
 
     report = @lanes[index].tick(is_evacuating)
     @ledger.report_all(@now, index + 1, report.events)
-    for outcome in report.outcomes { @concourse.record(outcome, @now) }
+    for outcome in report.outcomes { @concourse.move_on_or_retry(outcome, @now) }
   }
 }
