@@ -61,9 +61,14 @@ pub type Venue {
       and @ledger.totals.admitted == old @ledger.totals.admitted
   }
   // **Only a tick lapses a grant.** More of its steps may do that, since a good scan lapses spares.
-  claim every method except [tick, move_lanes, finish_scans, finish_scan, accept_ticket] {
-    @ledger.totals.unused == old @ledger.totals.unused
-  }
+  claim every method except [
+    tick,
+    move_lanes,
+    finish_scans,
+    finish_scan,
+    accept_ticket,
+    lapse_spares,
+  ] { @ledger.totals.unused == old @ledger.totals.unused }
   // **Nobody needs a spare.**
   claim every lane in @lanes { lane.has_only_unneeded_spares() }
   // **No grant is made while the venue is full.** After an order or a tick that made any, there's

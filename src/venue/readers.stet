@@ -106,12 +106,18 @@ fn Venue.accept_ticket(edit self, index: Size, scan: Scan) {
   claim @changed_only_lane(old self, index)
   claim @ledger.totals.granted == old @ledger.totals.granted + 1
 
-  edit lane = @lanes[index]
-  lapsed = lane.spares.lapse_for_scan(edit lane.gate)
-  @ledger.report_all(@now, index + 1, lapsed)
+  @lapse_spares(index)
   grant = @grant(index + 1) catch _ { panic("the lane takes a grant") }
   @lanes[index].spares.note_scanned_grant(grant)
   @send_walkers(index + 1, scan.script(), 1) catch _ { panic("the lane takes a walker") }
+}
+
+fn Venue.lapse_spares(edit self, index: Size) {
+  require index < @lanes.size
+
+  edit lane = @lanes[index]
+  lapsed = lane.spares.lapse_for_scan(edit lane.gate)
+  @ledger.report_all(@now, index + 1, lapsed)
 }
 
 // ## Starting scans
