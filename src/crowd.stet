@@ -92,6 +92,9 @@ fn Crowd.requeue_after_giving_way(edit self) {
 }
 
 fn Crowd.remove_departed(edit self, edit outcomes: List<Outcome>) {
+  // This test is only for speed, since in most ticks nobody leaves.
+  if not @walkers.any(walker => walker.has_left()) { return }
+
   for walker in @walkers {
     if walker.script.holder is some(holder)
         and walker.has_left()
