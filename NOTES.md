@@ -21,6 +21,7 @@ These add to what SPEC.md and README.md say.
 ### Passages
 - Permission is decided as someone reaches the panels. A later grant, change of mode, fault or evacuation doesn't alter it.
 - A grant is the lane's, even if a scan made it. The oldest goes to the next person who reaches the panels, even one who was scripted as a tailgater.
+- A lane refuses new grants while it has a fault, isn't set for entry or is being evacuated. Those that it has stay pending, and lapse as usual.
 - The panels stay open for anyone who has reached them, with permission or without, so that they can back out. They close for the next person without permission only once that person has blocked four beams.
 - Someone who backs out before they block four beams can't be told from luggage, and isn't reported. A pair that does so before it blocks seven is reported as one person.
 - Someone who leaves while the number inside is 0 is still reported.
