@@ -31,10 +31,21 @@ spec fn Venue.was_full_before_scans(self, before: Ledger) -> Bool {
 
 // ## What a scan leaves
 
+spec fn Venue.is_due(self, scan: Scan) -> Bool { @now - scan.start >= scan.ticket.scan_ticks }
+
+// A scan that was due has left its reader, so it can't finish again.
+spec fn Venue.has_cleared_reader(self, index: Int, before: Scan?) -> Bool {
+  if before is some(scan) and @is_due(scan) {
+    @concourse.readers.get(index) is some(none)
+  } else {
+    true
+  }
+}
+
 // **One good scan, one grant.** Whether a lane and its events are what its reader had to make of
 // `before` and `earlier` in this tick. `reader` has the scan there, unless that was broken off.
 spec fn Venue.shows_scan(self, index: Int, reader: Scan?, before: Lane, earlier: [Event]) -> Bool {
-  if reader is some(scan) and @now - scan.start >= scan.ticket.scan_ticks {
+  if reader is some(scan) and @is_due(scan) {
     @shows_finished_scan(index, scan, before, earlier)
   } else {
     @shows_lane(index, before, earlier)

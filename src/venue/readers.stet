@@ -48,6 +48,7 @@ fn Venue.finish_scans(edit self) {
     @shows_scan(index, (old @concourse).readers[index], lane, (old @ledger).events_at(index + 1))
   }
 
+  claim every index, reader in (old @concourse).readers { @has_cleared_reader(index, reader) }
   claim @was_full_before_scans(old @ledger) == not old @has_place()
   claim @ledger.changed_only_lanes(old @ledger, 1, @lanes.size)
 
@@ -64,6 +65,7 @@ fn Venue.finish_scans(edit self) {
 
     invariant every i in 0..index {
       @shows_scan(i, (old @concourse).readers[i], (old @lanes)[i], (old @ledger).events_at(i + 1))
+        and @has_cleared_reader(i, (old @concourse).readers[i])
     }
 
     if @concourse.readers[index] is some(scan) and scan.end() <= @now { @finish_scan(index, scan) }
@@ -75,6 +77,7 @@ fn Venue.finish_scan(edit self, index: Size, scan: Scan) {
   proved require @lets_scan_go_on(@lanes[index])
 
   claim @shows_finished_scan(index, scan, (old @lanes)[index], (old @ledger).events_at(index + 1))
+  claim @concourse.readers[index] is none
   claim @changed_only_lane(old self, index)
 
   // Spares lapse only for a grant, and that needs a place before they do.
@@ -83,9 +86,6 @@ fn Venue.finish_scan(edit self, index: Size, scan: Scan) {
   } else {
     @ledger.totals.granted == old @ledger.totals.granted + 1 and old @has_place()
   }
-
-  // A scan that has finished can't finish again.
-  claim @concourse.readers[index] is none
 
   // A lower lane may have taken the last place in this very tick.
   if scan.ticket.is_valid and @break_off_if_refused(index) { return }
